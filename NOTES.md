@@ -1,0 +1,29 @@
+# Notes
+
+## Open questions about the spec
+- **Which genus makes two names homonyms?** The spec says "in one genus". We count both cases that
+  zoologists do: the names were described in one genus, even if they've since moved apart, or they
+  sit in one genus now. A name that has left a genus doesn't clash with one that only moved into it.
+- **What happens to the older homonym of a protected name?** If both sit in one genus now, it's
+  unusable, or two species would share a name. If they sit in different genera, it keeps its name.
+- **What if two protected names compete,** for one species or for one name in a genus? Age decides
+  between them, and the checklist says so.
+- **Are albus and alba identical?** No. Epithets are compared letter by letter, and an ending isn't
+  changed to agree with a new genus.
+
+## Rules that must always hold
+1. A disqualified name is never accepted, whether it's suppressed or a younger homonym.
+2. A species gets its oldest usable name, unless a ruling protects another. It's flagged as needing
+   a new name exactly when all of its names are disqualified.
+3. No two species are accepted under the same name.
+4. The program never guesses. If the dates can't settle which name wins, I'm told so, and if they
+   can, I'm given the name.
+5. Author and year are in parentheses exactly when the species sits outside the name's original genus.
+6. Every name that I gave is in the checklist, under its own species, and one that lost has a true
+   reason beside it.
+
+## Other rules
+- A suppressed name counts for nothing: it doesn't make a younger homonym unusable.
+- Any other name does, even if it's a junior synonym or is itself a younger homonym.
+- Identical names that were given to the same species are synonyms, and not homonyms.
+- Two names of the very same day are undecided, like two whose dates overlap.
