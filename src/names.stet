@@ -1,0 +1,32 @@
+// A published name, and how it's cited.
+import ./dates { Published }
+
+// An author who came with parentheses would make an unmoved species look moved.
+pub type Author = Text where it.size > 0 and it[0] != '('
+
+pub data Name {
+  species: Int,      // Names with the same number are judged to mean the same species.
+  species_id: Text,  // This is the curator's label for that species, and may be empty.
+  epithet: Text,
+  author: Author,
+  published: Published,
+  original_genus: Text,
+  current_genus: Text,
+}
+
+pub fn Name.has_moved(self) -> Bool { @current_genus != @original_genus }
+
+pub fn Name.authorship(self) -> Text {
+  claim result.size > 0 and (result[0] == '(') == (@current_genus != @original_genus)
+  claim if @current_genus == @original_genus {
+    result == "{@author}, {@published.year()}"
+  } else {
+    result == "({@author}, {@published.year()})"
+  }
+
+  year = @published.year()
+  if @has_moved() { "({@author}, {year})" } else { "{@author}, {year}" }
+}
+
+// Every name is cited in the genus where its species sits now, even one that lost.
+pub fn Name.citation(self) -> Text { "{@current_genus} {@epithet} {@authorship()}" }

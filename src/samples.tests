@@ -1,0 +1,17 @@
+// Short ways for tests to make names.
+import ./dates
+import ./names { Name }
+
+// Makes a name by Smith. The genus is "Aus", or "Aus>Bus" for a name that has moved to Bus.
+pub fn name(genus: Str, epithet: Str, date: Str, species: Int = 1) -> Name {
+  (original_genus, moved_to) = genus.cut('>')
+  Name {
+    species,
+    species_id: "",
+    epithet,
+    author: "Smith",
+    published: dates.parse(date) else panic("the test's date is valid"),
+    original_genus,
+    current_genus: moved_to else original_genus,
+  }
+}
