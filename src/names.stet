@@ -30,3 +30,14 @@ pub fn Name.authorship(self) -> Text {
 
 // Every name is cited in the genus where its species sits now, even one that lost.
 pub fn Name.citation(self) -> Text { "{@current_genus} {@epithet} {@authorship()}" }
+
+// Puts names oldest first, in an order that owes nothing to the order of the records.
+pub fn sort(edit names: List<Name>) {
+  names.sort_by(
+    name => (
+      (name.published.earliest, name.published.latest, name.published.written[..]),
+      (name.original_genus[..], name.epithet[..], name.author[..]),
+      (name.current_genus[..], name.species_id[..]),
+    )
+  )
+}

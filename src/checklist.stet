@@ -1,0 +1,11 @@
+// Builds the checklist of all species from their names.
+import ./names { Name }
+import ./priority { Species }
+
+// `first` is any one of the species' names, which says what species it is and where it sits.
+pub data Entry { first: Name, species: Species }
+
+pub fn build(names: [Name]) -> List<Entry> {
+  by_species = names.group_by(name => name.species)
+  by_species.map((_, group) => Entry { first: group[0], species: priority.settle(group) })
+}
