@@ -1,4 +1,5 @@
 // Builds the checklist of all species from their names.
+import ./homonyms
 import ./names { Name }
 import ./priority { Species }
 
@@ -6,6 +7,6 @@ import ./priority { Species }
 pub data Entry { first: Name, species: Species }
 
 pub fn build(names: [Name]) -> List<Entry> {
-  by_species = names.group_by(name => name.species)
-  by_species.map((_, group) => Entry { first: group[0], species: priority.settle(group) })
+  by_species = homonyms.assess(names).group_by(each => each.name.species)
+  by_species.map((_, group) => Entry { first: group[0].name, species: priority.settle(group) })
 }

@@ -23,7 +23,8 @@ test "the example is read from a file or from standard input" with scenarios {
 }
 
 test "no records make an empty checklist" {
-  expect checklist_text(header) == "0 species from 0 names: 0 accepted, 0 undecided.\n"
+  expect checklist_text(header)
+    == "0 species from 0 names: 0 accepted, 0 undecided, 0 needing a new name.\n"
 }
 
 test "mistakes are reported, and no checklist is printed" with scenarios {

@@ -1,7 +1,8 @@
 // Lays the checklist out as text.
 import ./checklist { Entry }
+import ./homonyms { Candidate }
 import ./names { Name }
-import ./priority { Loss, Verdict }
+import ./priority { Loss }
 
 // The species are in alphabetical order. Those that aren't settled are listed again at the end.
 pub fn render(entries: [Entry]) -> Text {
@@ -23,10 +24,9 @@ fn section(entry: Entry) -> Text {
     }
     :undecided(contenders) => {
       text.add("    The dates are too vague to settle this. Find closer ones.\n")
-      for name in contenders {
-        text.add(listing('?', name, "in contention: dated {name.published.written}"))
-      }
+      for each in contenders { text.add(listing('?', each.name, why_in_contention(each))) }
     }
+    :needs_new_name => text.add("    None of its names is usable.\n")
   }
 
   for synonym in entry.species.synonyms {
@@ -40,6 +40,7 @@ fn heading(entry: Entry) -> Text {
   match entry.species.verdict {
     :accepted(name) => name.citation()
     :undecided(_) => "{placeholder(entry.first)}: UNDECIDED"
+    :needs_new_name => "{placeholder(entry.first)}: NEEDS A NEW NAME"
   }
 }
 
@@ -49,30 +50,56 @@ fn placeholder(name: Name) -> Text {
   "{name.current_genus} sp. [{label}]"
 }
 
-fn listing(mark: Char, name: Name, reason: Str) -> Text {
+fn listing(mark: Char, name: Name, reasons: [Text]) -> Text {
   origin = if name.has_moved() { ", described as {name.original_genus} {name.epithet}" } else { "" }
-  "  {mark} {name.citation()}{origin}\n      {reason}\n"
+  var text = "  {mark} {name.citation()}{origin}\n"
+  for reason in reasons { text.add("      {reason}\n") }
+  text
 }
 
 fn why_accepted(entry: Entry) -> Str {
   if entry.species.synonyms.is_empty() { "its only name" } else { "its oldest usable name" }
 }
 
-fn why_lost(name: Name, loss: Loss) -> Text {
+fn why_in_contention(candidate: Candidate) -> List<Text> {
+  name = candidate.name
+  dated = "In contention: dated {name.published.written}."
+  :doubtful(rival) = candidate.standing else return [dated]
+  [
+    dated,
+    "Possibly a junior homonym of {rival.citation()}, dated {rival.published.written}.",
+    where_they_clash(rival, name),
+  ]
+}
+
+fn why_lost(name: Name, loss: Loss) -> List<Text> {
   match loss {
-    :outranked(winner) => "junior synonym: {winner.citation()} is older {dates_of(winner, name)}"
+    :outranked(winner) => ["Synonym of {winner.citation()}, {advantage(winner, name)}."]
+    :homonym(rival) => [
+      "Homonym of {rival.citation()}, {advantage(rival, name)}.",
+      where_they_clash(rival, name),
+    ]
   }
 }
 
-// Citations give only years, which may not show why one name is the older.
-fn dates_of(rival: Name, name: Name) -> Text {
-  "[{rival.published.written} against {name.published.written}]"
+// The dates are given in full, since the years in the citations may be the same.
+fn advantage(winner: Name, loser: Name) -> Text {
+  "which is older: {winner.published.written} against {loser.published.written}"
+}
+
+fn where_they_clash(rival: Name, name: Name) -> Text {
+  if rival.original_genus == name.original_genus {
+    "That's another species, and both were described in {name.original_genus}."
+  } else {
+    "That's another species, and both now sit in {name.current_genus}."
+  }
 }
 
 fn name_count(entry: Entry) -> Int {
   entry.species.synonyms.size + match entry.species.verdict {
     :accepted(_) => 1
     :undecided(contenders) => contenders.size
+    :needs_new_name => 0
   }
 }
 
@@ -80,7 +107,9 @@ fn summary(entries: [Entry]) -> Text {
   names = entries.sum(entry => name_count(entry)).with_noun("name", "names")
   accepted = entries.count(entry => entry.species.verdict is :accepted(_))
   undecided = entries.count(entry => entry.species.verdict is :undecided(_))
-  totals = "{entries.size} species from {names}: {accepted} accepted, {undecided} undecided.\n"
+  nameless = entries.count(entry => entry.species.verdict is :needs_new_name)
+  totals = "{entries.size} species from {names}: {accepted} accepted, {undecided} undecided,"
+    + " {nameless} needing a new name.\n"
 
   var unsettled = entries.filter_map(entry => {
     if entry.species.verdict is :accepted(_) { none } else { some("  {heading(entry)}\n") }

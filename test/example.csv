@@ -5,3 +5,9 @@ lion,Felis,leo,Linnaeus,1758,Panthera
 moth-1,Exemplum,vagum,Adler,1850,Exemplum
 moth-1,Exemplum,exactum,Brandt,1850-03-21,Exemplum
 moth-1,Fictum,serum,Castro,1861..1863,Exemplum
+,Exemplum,album,Adler,1801,Exemplum
+moth-2,Fictum,album,Dubois,1820,Exemplum
+moth-2,Fictum,niveum,Eriksen,1844,Exemplum
+moth-3,Exemplum,album,Faure,1833,Fictum
+moth-4,Fictum,dubium,Gray,1870,Fictum
+moth-5,Fictum,dubium,Horvath,1870-06,Fictum

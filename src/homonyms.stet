@@ -1,0 +1,42 @@
+// Decides which names are usable, by comparing each with the names of other species.
+import ./names { Name }
+
+pub type Standing =
+  | usable
+  | doubtful(Name)  // It may or may not lose to this homonym, and the dates can't say.
+  | homonym(Name)   // It loses to this homonym.
+
+pub data Candidate { name: Name, standing: Standing }
+
+pub fn Candidate.is_usable(self) -> Bool { @standing is :usable }
+
+pub fn assess(names: [Name]) -> List<Candidate> {
+  by_original = names.group_by(name => (name.original_genus, name.epithet))
+  by_current = names.group_by(name => (name.current_genus, name.epithet))
+  names.map(name => {
+    primary = by_original.get((name.original_genus, name.epithet)) else panic("it was grouped")
+    secondary = by_current.get((name.current_genus, name.epithet)) else panic("it was grouped")
+    Candidate { name, standing: standing(name, primary, secondary) }
+  })
+}
+
+// `primary` holds the identical names from its original genus, and `secondary` from its current
+// one.
+fn standing(name: Name, primary: [Name], secondary: [Name]) -> Standing {
+  winner = primary.first_where(rival => surely_displaces(rival, name))
+    else secondary.first_where(rival => surely_displaces(rival, name))
+  if winner is some(rival) { return :homonym(rival) }
+
+  threat = primary.first_where(rival => may_displace(rival, name))
+    else secondary.first_where(rival => may_displace(rival, name))
+  if threat is some(rival) { :doubtful(rival) } else { :usable }
+}
+
+// These two are asked only about identical names that share a genus.
+fn surely_displaces(rival: Name, name: Name) -> Bool {
+  rival.species != name.species and rival.published.is_surely_before(name.published)
+}
+
+fn may_displace(rival: Name, name: Name) -> Bool {
+  rival.species != name.species and not name.published.is_surely_before(rival.published)
+}
