@@ -5,6 +5,7 @@ pub type Standing =
   | usable
   | doubtful(Name)  // It may or may not lose to this homonym, and the dates can't say.
   | homonym(Name)   // It loses to this homonym.
+  | suppressed
 
 pub data Candidate { name: Name, standing: Standing }
 
@@ -23,6 +24,8 @@ pub fn assess(names: [Name]) -> List<Candidate> {
 // `primary` holds the identical names from its original genus, and `secondary` from its current
 // one.
 fn standing(name: Name, primary: [Name], secondary: [Name]) -> Standing {
+  if name.is_suppressed() { return :suppressed }
+
   winner = primary.first_where(rival => surely_displaces(rival, name))
     else secondary.first_where(rival => surely_displaces(rival, name))
   if winner is some(rival) { return :homonym(rival) }
@@ -32,11 +35,20 @@ fn standing(name: Name, primary: [Name], secondary: [Name]) -> Standing {
   if threat is some(rival) { :doubtful(rival) } else { :usable }
 }
 
-// These two are asked only about identical names that share a genus.
+// These three are asked only about identical names that share a genus. A protected name displaces
+// an older one only if both sit in one genus now, where they can't both be used.
 fn surely_displaces(rival: Name, name: Name) -> Bool {
-  rival.species != name.species and rival.published.is_surely_before(name.published)
+  if not can_threaten(rival, name) { return false }
+  if rival.current_genus == name.current_genus { return rival.surely_outranks(name) }
+  not name.is_protected() and rival.published.is_surely_before(name.published)
 }
 
 fn may_displace(rival: Name, name: Name) -> Bool {
-  rival.species != name.species and not name.published.is_surely_before(rival.published)
+  if not can_threaten(rival, name) { return false }
+  if rival.current_genus == name.current_genus { return not name.surely_outranks(rival) }
+  not name.is_protected() and not name.published.is_surely_before(rival.published)
+}
+
+fn can_threaten(rival: Name, name: Name) -> Bool {
+  rival.species != name.species and not rival.is_suppressed()
 }

@@ -1,4 +1,4 @@
-import ./samples { name }
+import ./samples { name, protected, suppressed }
 
 fn standings(names: [Name]) -> List<Standing> { assess(names).map(each => each.standing) }
 
@@ -35,4 +35,21 @@ test "a name that lost to one homonym still displaces another" {
   second = name("Aus>Bus", "albus", "1810", species: 2)
   third = name("Bus", "albus", "1820", species: 3)
   expect standings([first, second, third]) == [:usable, :homonym(first), :homonym(second)]
+}
+
+test "a suppressed name is unusable, and leaves its younger homonym usable" {
+  older = suppressed(name("Aus", "albus", "1800", species: 1))
+  expect standings([older, name("Aus", "albus", "1850", species: 2)]) == [:suppressed, :usable]
+}
+
+test "a protected name displaces an older homonym only where both sit in one genus now" {
+  younger = protected(name("Aus", "albus", "1850", species: 2))
+  expect standings([name("Aus", "albus", "1800"), younger]) == [:homonym(younger), :usable]
+  expect standings([name("Aus>Bus", "albus", "1800"), younger]) == [:usable, :usable]
+}
+
+test "age decides between two protected homonyms in one genus" {
+  older = protected(name("Aus", "albus", "1800", species: 1))
+  younger = protected(name("Bus>Aus", "albus", "1850", species: 2))
+  expect standings([older, younger]) == [:usable, :homonym(older)]
 }

@@ -5,7 +5,7 @@ import server/scenarios { CommandResult, run_command, start_command }
 const example: [u8] = embed "../test/example.csv"
 const example_checklist: [u8] = embed "../test/example.txt"
 
-const header = "species_id,original_genus,epithet,author,date,current_genus\n"
+const header = "species_id,original_genus,epithet,author,date,current_genus,ruling\n"
 
 fn text_of(bytes: [u8]) -> Text { bytes.utf8() else panic("the example is UTF-8") }
 
@@ -29,7 +29,7 @@ test "no records make an empty checklist" {
 
 test "mistakes are reported, and no checklist is printed" with scenarios {
   with_tool(() => {
-    rows = "1,Aus,bus,Smith,1758,Aus\n1,Aus,bus,Smith,1758,Aus\n1,Aus,cus,Smith,1760,Bus\n"
+    rows = "1,Aus,bus,Smith,1758,Aus,\n1,Aus,bus,Smith,1758,Aus,\n1,Aus,cus,Smith,1760,Bus,\n"
     expect run_command("", input: header + rows) == CommandResult {
       exit_code: 1,
       stderr: "synonymy: line 3: this repeats the name on line 2\n"

@@ -4,6 +4,8 @@ import ./dates { Published }
 // An author who came with parentheses would make an unmoved species look moved.
 pub type Author = Text where it.size > 0 and it[0] != '('
 
+pub type Ruling = suppressed | protected
+
 pub data Name {
   species: Int,      // Names with the same number are judged to mean the same species.
   species_id: Text,  // This is the curator's label for that species, and may be empty.
@@ -12,6 +14,18 @@ pub data Name {
   published: Published,
   original_genus: Text,
   current_genus: Text,
+  ruling: Ruling?,
+  ruling_source: Text,  // This is like "Opinion 2027", and may be empty.
+}
+
+pub fn Name.is_suppressed(self) -> Bool { @ruling == :suppressed }
+
+pub fn Name.is_protected(self) -> Bool { @ruling == :protected }
+
+// Protection comes before age, and age decides between two names that both have it or both lack it.
+pub fn Name.surely_outranks(self, other: Name) -> Bool {
+  if @is_protected() != other.is_protected() { return @is_protected() }
+  @published.is_surely_before(other.published)
 }
 
 pub fn Name.has_moved(self) -> Bool { @current_genus != @original_genus }
@@ -38,6 +52,7 @@ pub fn sort(edit names: List<Name>) {
       (name.published.earliest, name.published.latest, name.published.written[..]),
       (name.original_genus[..], name.epithet[..], name.author[..]),
       (name.current_genus[..], name.species_id[..]),
+      (name.is_protected(), name.is_suppressed(), name.ruling_source[..]),
     )
   )
 }

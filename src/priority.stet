@@ -8,7 +8,7 @@ pub type Verdict =
   | needs_new_name
 
 // Why a name lost.
-pub type Loss = outranked(Name) | homonym(Name)
+pub type Loss = outranked(Name) | homonym(Name) | suppressed
 
 pub data Synonym { name: Name, loss: Loss }
 pub data Species { verdict: Verdict, synonyms: List<Synonym> }
@@ -26,21 +26,18 @@ pub fn settle(candidates: [Candidate]) -> Species {
 // A name that surely loses to any usable name loses to this one, so no other pairs are compared.
 fn find_leader(candidates: [Candidate]) -> Name? {
   usable = candidates.filter(each => each.is_usable())
-  leader = try usable.min_by(each => each.name.published.latest)
+  leader = try usable.min_by(each => (not each.name.is_protected(), each.name.published.latest))
   leader.name
 }
 
 // Returns none if the name may still win.
 fn loss_of(candidate: Candidate, leader: Name?) -> Loss? {
   match candidate.standing {
+    :suppressed => :suppressed
     :homonym(rival) => :homonym(rival)
     :usable | :doubtful(_) => {
       best = try leader
-      if best.published.is_surely_before(candidate.name.published) {
-        :outranked(best)
-      } else {
-        none
-      }
+      if best.surely_outranks(candidate.name) { :outranked(best) } else { none }
     }
   }
 }

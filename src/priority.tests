@@ -1,4 +1,4 @@
-import ./samples { name }
+import ./samples { name, protected, suppressed }
 
 fn usable(names: [Name]) -> List<Candidate> {
   names.map(each => Candidate { name: each, standing: :usable })
@@ -51,4 +51,23 @@ test "a possible homonym leaves it undecided, unless it loses anyway" {
 
   older = name("Aus", "niger", "1758")
   expect settle(usable([older]) + [doubtful]).verdict == :accepted(older)
+}
+
+test "the next oldest takes over from a suppressed name" {
+  oldest = Candidate { name: suppressed(name("Aus", "primus", "1758")), standing: :suppressed }
+  next = name("Aus", "secundus", "1800")
+  expect settle([oldest]).verdict == :needs_new_name
+  expect settle(usable([next]) + [oldest]) == Species {
+    verdict: :accepted(next),
+    synonyms: [Synonym { name: oldest.name, loss: :suppressed }],
+  }
+}
+
+test "a protected name wins whatever its date, unless an older one is protected too" {
+  oldest = name("Aus", "primus", "1758")
+  kept = protected(name("Aus", "tutus", each("1758", "1900", "unknown")))
+  expect settle(usable([oldest, kept])).verdict == :accepted(kept)
+
+  late = protected(name("Aus", "serus", "1900"))
+  expect settle(usable([late, protected(oldest)])).verdict == :accepted(protected(oldest))
 }

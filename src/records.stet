@@ -2,7 +2,7 @@
 import csv
 import unicode
 import ./dates
-import ./names { Author, Name }
+import ./names { Author, Name, Ruling }
 
 pub data Mistake { line: Int, message: Text }
 
@@ -12,8 +12,9 @@ pub data Rejected { mistakes: List<Mistake> }
 
 type BadRow { message: Text }
 
+// `ruling` is required even if it's empty, or a slip in its heading would drop every ruling.
 const required_columns: List<Text> = [
-  "species_id", "original_genus", "epithet", "author", "date", "current_genus",
+  "species_id", "original_genus", "epithet", "author", "date", "current_genus", "ruling",
 ]
 
 // What the rows so far have said, which a later row has to agree with.
@@ -66,6 +67,8 @@ fn read_name(reader: csv.Reader) -> Name {
     author: read_author(reader),
     published: read_date(reader),
     current_genus: read_genus(reader, "current_genus"),
+    ruling: read_ruling(reader),
+    ruling_source: read_ruling_source(reader),
   }
 }
 
@@ -142,4 +145,16 @@ fn read_date(reader: csv.Reader) -> dates.Published {
   text = cell(reader, "date")
   dates.parse(text)
     else fail refusal("date", text, "like 1758, 1758-03, 1758-03-21, 1830..1835 or unknown")
+}
+
+fn read_ruling(reader: csv.Reader) -> Ruling? {
+  text = cell(reader, "ruling")
+  if text.is_empty() and read_ruling_source(reader).is_empty() { return none }
+  ruling = Ruling.from_name(text.lower_ascii())
+    else fail refusal("ruling", text, "suppressed or protected, if there's a ruling on this name")
+  ruling
+}
+
+fn read_ruling_source(reader: csv.Reader) -> Text {
+  if reader.names.has("ruling_source") { cell(reader, "ruling_source") } else { "" }
 }

@@ -20,10 +20,10 @@ fn section(entry: Entry) -> Text {
         text.add("    Described as {name.original_genus} {name.epithet}.\n")
       }
 
-      text.add("    Accepted: {why_accepted(entry)}.\n")
+      text.add("    Accepted: {why_accepted(name, entry)}.\n")
     }
     :undecided(contenders) => {
-      text.add("    The dates are too vague to settle this. Find closer ones.\n")
+      text.add("    The dates are too vague to settle this. It needs closer dates or a ruling.\n")
       for each in contenders { text.add(listing('?', each.name, why_in_contention(each))) }
     }
     :needs_new_name => text.add("    None of its names is usable.\n")
@@ -57,13 +57,19 @@ fn listing(mark: Char, name: Name, reasons: [Text]) -> Text {
   text
 }
 
-fn why_accepted(entry: Entry) -> Str {
+fn why_accepted(name: Name, entry: Entry) -> Text {
+  if name.is_protected() { return "protected by {ruling_source(name)}" }
   if entry.species.synonyms.is_empty() { "its only name" } else { "its oldest usable name" }
+}
+
+fn ruling_source(name: Name) -> Text {
+  if name.ruling_source.is_empty() { "a ruling" } else { name.ruling_source }
 }
 
 fn why_in_contention(candidate: Candidate) -> List<Text> {
   name = candidate.name
-  dated = "In contention: dated {name.published.written}."
+  protection = if name.is_protected() { ", and protected by {ruling_source(name)}" } else { "" }
+  dated = "In contention: dated {name.published.written}{protection}."
   :doubtful(rival) = candidate.standing else return [dated]
   [
     dated,
@@ -74,6 +80,7 @@ fn why_in_contention(candidate: Candidate) -> List<Text> {
 
 fn why_lost(name: Name, loss: Loss) -> List<Text> {
   match loss {
+    :suppressed => ["Suppressed by {ruling_source(name)}."]
     :outranked(winner) => ["Synonym of {winner.citation()}, {advantage(winner, name)}."]
     :homonym(rival) => [
       "Homonym of {rival.citation()}, {advantage(rival, name)}.",
@@ -82,9 +89,18 @@ fn why_lost(name: Name, loss: Loss) -> List<Text> {
   }
 }
 
-// The dates are given in full, since the years in the citations may be the same.
 fn advantage(winner: Name, loser: Name) -> Text {
-  "which is older: {winner.published.written} against {loser.published.written}"
+  if not winner.published.is_surely_before(loser.published) {
+    return "which is protected by {ruling_source(winner)}"
+  }
+
+  // The dates are given in full, since the years in the citations may be the same.
+  dates = "{winner.published.written} against {loser.published.written}"
+  if loser.is_protected() {
+    "which is also protected, and older: {dates}"
+  } else {
+    "which is older: {dates}"
+  }
 }
 
 fn where_they_clash(rival: Name, name: Name) -> Text {

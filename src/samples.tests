@@ -13,5 +13,11 @@ pub fn name(genus: Str, epithet: Str, date: Str, species: Int = 1) -> Name {
     published: dates.parse(date) else panic("the test's date is valid"),
     original_genus,
     current_genus: moved_to else original_genus,
+    ruling: none,
+    ruling_source: "",
   }
 }
+
+pub fn protected(plain: Name) -> Name { Name { ..plain, ruling: :protected } }
+
+pub fn suppressed(plain: Name) -> Name { Name { ..plain, ruling: :suppressed } }
