@@ -6,8 +6,7 @@ import ./names { Author, Name, Ruling }
 
 pub data Mistake { line: Int, message: Text }
 
-// The records can't be used. This holds every mistake that was found, so they can be mended at
-// once.
+// The records can't be used. This holds every mistake that was found, and not just the first.
 pub data Rejected { mistakes: List<Mistake> }
 
 type BadRow { message: Text }
@@ -21,10 +20,11 @@ const required_columns: List<Text> = [
 type Register {
   names: List<Name> = [],
   species_by_id: Map<Text, FirstRow> = Map(),
-  line_by_name: Map<(Int, Text), Int> = Map(),
+  mentions_by_name: Map<Text, List<Mention>> = Map(),
 }
 
 type FirstRow { line: Int, current_genus: Text }
+type Mention { line: Int, species: Int? }
 
 pub fn parse(text: Str) -> List<Name> {
   var register = Register {}, mistakes = List<Mistake>()
@@ -73,16 +73,24 @@ fn read_name(reader: csv.Reader) -> Name {
 }
 
 fn Register.add(edit self, take name: Name, line: Int) {
-  if not name.species_id.is_empty() {
-    name.species = @join_species(name, line)
-    identity = "{name.original_genus} {name.epithet} {name.published.written} {name.author}"
-    first_line = @line_by_name.get_or_insert((name.species, unicode.name_key(identity)), line)
-    if first_line != line {
-      fail BadRow { message: "this repeats the name on line {first_line}" }
+  if not name.species_id.is_empty() { name.species = @join_species(name, line) }
+  @refuse_repeat(name, line)
+  @names.push(name)
+}
+
+// A second row for a name could get it accepted despite a ruling in the first. An author may have
+// given one name to two species at once, but then two species_ids have to say so.
+fn Register.refuse_repeat(edit self, name: Name, line: Int) {
+  identity = "{name.original_genus} {name.epithet} {name.published.written} {name.author}"
+  mention = Mention { line, species: if name.species_id.is_empty() { none } else { name.species } }
+  edit mentions = @mentions_by_name.get_or_insert(unicode.name_key(identity), [])
+  for earlier in mentions {
+    if earlier.species is none or mention.species is none or earlier.species == mention.species {
+      fail BadRow { message: "this repeats the name on line {earlier.line}" }
     }
   }
 
-  @names.push(name)
+  mentions.push(mention)
 }
 
 // Returns the number of the species that the name's species_id stands for.

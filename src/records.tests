@@ -25,7 +25,7 @@ test "a spreadsheet's export is read, with its own columns and empty rows" {
 }
 
 test "rows with one species_id are one species, and a row with none stands alone" {
-  starts = ["lion,Aus,bus", ",Aus,cus", "LION,Aus,dus", ",Aus,cus", "tiger,Aus,eus"]
+  starts = ["lion,Aus,bus", ",Aus,cus", "LION,Aus,dus", ",Aus,fus", "tiger,Aus,eus"]
   rows = starts.map(start => "{start},Smith,1758,Aus,")
   expect parse(header + rows.join("\n")).map(each => each.species) == [2, 3, 2, 5, 6]
 }
@@ -62,9 +62,11 @@ test "a species sits in one genus" {
     == ["3: current_genus is Bus, but line 2 puts the same species in Aus"]
 }
 
-test "a species can't list a name twice" {
-  expect mistakes_in(header + "1,Aus,bus,Smith,1758,Aus,\n1,Aus,bus,SMITH,1758,Aus,\n")
-    == ["3: this repeats the name on line 2"]
+test "a name can't be listed twice, unless it's for two different species_ids" {
+  (first, second) = each(("1", "1"), ("", ""), ("1", ""), ("", "1"))
+  rows = "{first},Aus,bus,Smith,1758,Aus,\n{second},Aus,bus,SMITH,1758,Aus,suppressed\n"
+  expect mistakes_in(header + rows) == ["3: this repeats the name on line 2"]
+  expect mistakes_in(header + "1,Aus,bus,Smith,1758,Aus,\n2,Aus,bus,Smith,1758,Aus,\n").is_empty()
 }
 
 test "a missing column is named" {
