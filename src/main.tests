@@ -1,6 +1,8 @@
 // These tests run the real main on a simulated machine.
+import random
 import tasks
 import server/scenarios { CommandResult, run_command, start_command }
+import ./model { Taxon, World }
 
 const example: [u8] = embed "../test/example.csv"
 const example_checklist: [u8] = embed "../test/example.txt"
@@ -66,4 +68,107 @@ test "damaged records are read or refused, with no panic or hang" (position: u16
   _ = tasks.isolated(limits: tasks.Limits { cpu: :total(1s), memory: 1 << 28 }, () => {
     checklist_text(input.utf8_lossy()) catch records.Rejected { .. } { "" }
   })
+}
+
+fn checklist_of(rows: [Text]) -> Text { checklist_text(header + rows.join("\n")) }
+
+// Returns the row whose name is cited in the line. Each row has an author of its own.
+fn cited_row(world: World, line: Str) -> Int {
+  digit = line.cut_text("Author").1?.first_bytes(1) else panic("the line cites a name")
+  row = digit.to_int() else panic("an author is numbered")
+  expect line.contains(world.citation(row))
+  row
+}
+
+fn expect_true_reason(world: World, row: Int, reason: Str) {
+  if reason.starts_with("Suppressed") {
+    expect world.rows[row].ruling == :suppressed
+    return
+  }
+
+  rival = cited_row(world, reason)
+  for history in world.histories() {
+    if reason.starts_with("Homonym") {
+      expect world.displaces(history, rival, row)
+    } else {
+      expect reason.starts_with("Synonym") and world.rows[rival].taxon == world.rows[row].taxon
+      expect world.is_usable(history, rival) and world.beats(history, rival, row)
+    }
+
+    if reason.contains("older") {
+      expect model.is_older(history, rival, row)
+    } else {
+      expect world.rows[rival].ruling == :protected
+    }
+  }
+}
+
+fn expect_section(world: World, taxon: Taxon, lines: [Str]) {
+  var listed = List<Int>()
+  if lines[0].contains("Author") { listed.push(cited_row(world, lines[0])) }
+  for at, line in lines {
+    if line.starts_with("  ? ") or line.starts_with("  = ") { listed.push(cited_row(world, line)) }
+    if line.starts_with("  = ") {
+      expect_true_reason(world, cited_row(world, line), lines[at + 1].trim())
+    }
+  }
+
+  rows = List.filled_by(world.rows.size, i => i)
+  expect listed.sorted() == rows.filter(i => world.rows[i].taxon == taxon)
+}
+
+fn expect_agreement(world: World) {
+  text = checklist_of(world.csv_rows())
+  sections = text.split_text("\n\n").map(section => section.lines())
+  taxa = Taxon.all.filter(taxon => world.rows.any(row => row.taxon == taxon))
+  expect sections.size == taxa.size + 1  // The last is the summary.
+  for taxon in taxa {
+    heading = world.heading(taxon)
+    expect sections.any(lines => lines[0] == heading)
+    for lines in sections {
+      if lines[0] == heading { expect_section(world, taxon, lines) }
+    }
+  }
+}
+
+test "the checklist agrees with every history that the dates allow" (world: World) {
+  expect_agreement(world)
+}
+
+// Generated worlds are often small, and it takes several names for one clash to bear on another.
+test "and so do 2,000 crowded worlds" {
+  set_time_limit(120s)
+  var rng = random.new(1758)
+  for _ in 0..2000 {
+    var rows = List<model.Row>()
+    for _ in 0..5 {
+      rows.push(model.Row {
+        taxon: Taxon.all[rng.below(3)],
+        original: model.Genus.all[rng.below(2)],
+        epithet: model.Epithet.all[rng.below(2)],
+        when: model.When.all[rng.below(model.When.all.size)],
+        ruling: if rng.below(2) == 0 { :no_ruling } else { model.Ruling.all[rng.below(3)] },
+      })
+    }
+
+    expect_agreement(World { rows, homes: [:aus, model.Genus.all[rng.below(2)], :bus] })
+  }
+}
+
+test "and so does every pair of identical names" {
+  set_time_limit(120s)
+  rows = List.filled_by(2, i => model.Row {
+    taxon: if i == 0 { :one } else { each(:one, :two) },
+    original: if i == 0 { :aus } else { each(:aus, :bus) },
+    epithet: :albus,
+    when: each(:early, :june, :year),
+    ruling: each(model.Ruling.all),
+  })
+
+  expect_agreement(World { rows, homes: [each(:aus, :bus), each(:aus, :bus), :aus] })
+}
+
+test "the order of the rows makes no difference" (world: World) {
+  rows = world.csv_rows()
+  expect checklist_of(rows.reversed()) == checklist_of(rows)
 }
