@@ -1,5 +1,6 @@
 // Decides which names are usable, by comparing each with the names of other species.
 import ./names { Name }
+import ./rules
 
 pub type Standing =
   | usable
@@ -11,19 +12,45 @@ pub data Candidate { name: Name, standing: Standing }
 
 pub fn Candidate.is_usable(self) -> Bool { @standing is :usable }
 
+pub spec fn Standing.is_true_of(self, name: Name, names: [Name]) -> Bool {
+  match self {
+    :usable => rules.is_usable(name, names)
+    :suppressed => name.ruling == :suppressed
+    :homonym(rival) => names.has(rival) and rules.must_yield(name, rival)
+    :doubtful(rival) => names.has(rival)
+      and not rules.is_safe_from(name, rival)
+      and not rules.is_disqualified(name, names)
+  }
+}
+
 pub fn assess(names: [Name]) -> List<Candidate> {
+  claim result.map(each => each.name) == names
+  claim every each in result { each.standing.is_true_of(each.name, names) }
+
   by_original = names.group_by(name => (name.original_genus, name.epithet))
   by_current = names.group_by(name => (name.current_genus, name.epithet))
   names.map(name => {
     primary = by_original.get((name.original_genus, name.epithet)) else panic("it was grouped")
     secondary = by_current.get((name.current_genus, name.epithet)) else panic("it was grouped")
-    Candidate { name, standing: standing(name, primary, secondary) }
+    found = standing(name, primary, secondary)
+    proof only_homonyms_matter(found, name, primary + secondary, names)
+    Candidate { name, standing: found }
   })
 }
 
 // `primary` holds the identical names from its original genus, and `secondary` from its current
 // one.
 fn standing(name: Name, primary: [Name], secondary: [Name]) -> Standing {
+  proved require every rival in primary {
+    rival.epithet == name.epithet and rival.original_genus == name.original_genus
+  }
+
+  proved require every rival in secondary {
+    rival.epithet == name.epithet and rival.current_genus == name.current_genus
+  }
+
+  claim result.is_true_of(name, primary + secondary)
+
   if name.is_suppressed() { return :suppressed }
 
   winner = primary.first_where(rival => surely_displaces(rival, name))
@@ -51,4 +78,14 @@ fn may_displace(rival: Name, name: Name) -> Bool {
 
 fn can_threaten(rival: Name, name: Name) -> Bool {
   rival.species != name.species and not rival.is_suppressed()
+}
+
+proof fn only_homonyms_matter(found: Standing, name: Name, rivals: [Name], names: [Name]) {
+  require every rival in rivals { names.has(rival) }
+  require every rival in names {
+    if rules.are_homonyms(name, rival) { rivals.has(rival) }
+  }
+
+  require found.is_true_of(name, rivals)
+  claim found.is_true_of(name, names)
 }
