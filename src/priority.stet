@@ -1,6 +1,7 @@
 // Chooses among the names of one species.
 import ./homonyms { Candidate }
 import ./names { Name }
+import ./rules
 
 pub type Verdict =
   | accepted(Name)
@@ -13,7 +14,53 @@ pub type Loss = outranked(Name) | homonym(Name) | suppressed
 pub data Synonym { name: Name, loss: Loss }
 pub data Species { verdict: Verdict, synonyms: List<Synonym> }
 
+pub spec fn Species.lists(self, name: Name) -> Bool {
+  @synonyms.any(synonym => synonym.name == name) or match @verdict {
+    :accepted(accepted) => accepted == name
+    :undecided(contenders) => contenders.any(each => each.name == name)
+    :needs_new_name => false
+  }
+}
+
+pub spec fn Loss.is_true_of(self, candidate: Candidate, candidates: [Candidate]) -> Bool {
+  match self {
+    :suppressed => candidate.standing is :suppressed
+    :homonym(rival) => candidate.standing is :homonym(found) and found == rival
+    :outranked(winner) => rules.takes_precedence(winner, candidate.name)
+      and any each in candidates { each.standing is :usable and each.name == winner }
+  }
+}
+
+pub spec fn is_out(candidate: Candidate) -> Bool { candidate.standing is :suppressed | :homonym(_) }
+
+pub spec fn is_in_contention(candidate: Candidate, candidates: [Candidate]) -> Bool {
+  not is_out(candidate) and every other in candidates {
+    not (other.standing is :usable and rules.takes_precedence(other.name, candidate.name))
+  }
+}
+
+pub spec fn Verdict.is_true_of(self, candidates: [Candidate]) -> Bool {
+  match self {
+    :accepted(name) => (any each in candidates { each.standing is :usable and each.name == name })
+      and every other in candidates {
+        other.name == name or is_out(other) or rules.takes_precedence(name, other.name)
+      }
+    :undecided(contenders) => contenders.size > 0
+      and (contenders.size > 1 or contenders[0].standing is :doubtful(_))
+      and every each in contenders { candidates.has(each) and is_in_contention(each, candidates) }
+    :needs_new_name => every each in candidates { is_out(each) }
+  }
+}
+
 pub fn settle(candidates: [Candidate]) -> Species {
+  claim result.verdict.is_true_of(candidates)
+  claim every each in candidates { result.lists(each.name) }
+  claim every synonym in result.synonyms {
+    any each in candidates {
+      each.name == synonym.name and synonym.loss.is_true_of(each, candidates)
+    }
+  }
+
   leader = find_leader(candidates)
   contenders = candidates.filter(each => loss_of(each, leader) is none)
   synonyms = candidates.filter_map(each => {
@@ -25,6 +72,19 @@ pub fn settle(candidates: [Candidate]) -> Species {
 
 // A name that surely loses to any usable name loses to this one, so no other pairs are compared.
 fn find_leader(candidates: [Candidate]) -> Name? {
+  claim (result is none) == every each in candidates { each.standing is not :usable }
+  claim if result is some(best) {
+    any each in candidates { each.standing is :usable and each.name == best }
+  }
+
+  claim if result is some(best) {
+    every each in candidates, other in candidates {
+      if each.standing is :usable and rules.takes_precedence(each.name, other.name) {
+        rules.takes_precedence(best, other.name)
+      }
+    }
+  }
+
   usable = candidates.filter(each => each.is_usable())
   leader = try usable.min_by(each => (not each.name.is_protected(), each.name.published.latest))
   leader.name
