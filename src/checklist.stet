@@ -1,12 +1,125 @@
 // Builds the checklist of all species from their names.
-import ./homonyms
+import ./homonyms { Candidate }
 import ./names { Name }
 import ./priority { Species }
+import ./rules
+
+part proofs/checklist
 
 // `first` is any one of the species' names, which says what species it is and where it sits.
 pub data Entry { first: Name, species: Species }
 
+// The name is usable, and comes before each of the species' others that isn't disqualified.
+pub spec fn is_winner(name: Name, names: [Name]) -> Bool {
+  names.has(name) and rules.is_usable(name, names) and every other in names {
+    if other.species == name.species and other != name {
+      rules.is_disqualified(other, names) or rules.takes_precedence(name, other)
+    }
+  }
+}
+
+// The name isn't disqualified, and none of the species' usable names comes before it.
+pub spec fn may_win(name: Name, names: [Name]) -> Bool {
+  names.has(name) and not rules.is_disqualified(name, names) and every other in names {
+    if other.species == name.species and rules.is_usable(other, names) {
+      not rules.takes_precedence(other, name)
+    }
+  }
+}
+
+pub spec fn Entry.has_right_verdict(self, names: [Name]) -> Bool {
+  match @species.verdict {
+    :accepted(name) => name.species == @first.species and is_winner(name, names)
+    :undecided(contenders) => contenders.size > 0
+      and (contenders.size > 1 or not rules.is_usable(contenders[0].name, names))
+      and every each in contenders {
+        each.name.species == @first.species and may_win(each.name, names)
+      }
+    :needs_new_name => every name in names {
+      if name.species == @first.species { rules.is_disqualified(name, names) }
+    }
+  }
+}
+
+pub spec fn Entry.has_true_reasons(self, names: [Name]) -> Bool {
+  every synonym in @species.synonyms {
+    names.has(synonym.name) and synonym.name.species == @first.species and match synonym.loss {
+      :suppressed => synonym.name.ruling == :suppressed
+      :homonym(rival) => names.has(rival) and rules.must_yield(synonym.name, rival)
+      :outranked(winner) => names.has(winner)
+        and winner.species == @first.species
+        and rules.is_usable(winner, names)
+        and rules.takes_precedence(winner, synonym.name)
+    }
+  }
+}
+
 pub fn build(names: [Name]) -> List<Entry> {
-  by_species = homonyms.assess(names).group_by(each => each.name.species)
-  by_species.map((_, group) => Entry { first: group[0].name, species: priority.settle(group) })
+  claim every entry in result {
+    entry.has_right_verdict(names) and entry.has_true_reasons(names)
+  }
+
+  // Every name is listed under its species, and each species has one entry.
+  claim every name in names {
+    any entry in result {
+      entry.first.species == name.species and entry.species.lists(name)
+    }
+  }
+
+  claim every i in 0..result.size, j in 0..i { result[i].first.species != result[j].first.species }
+
+  // An accepted name is never suppressed. Unless it's protected, it's older than all of its
+  // homonyms that still count.
+  claim every entry in result {
+    if entry.species.verdict is :accepted(name) {
+      name.ruling != :suppressed and every rival in names {
+        if rules.are_homonyms(name, rival) and rival.ruling != :suppressed {
+          name.ruling == :protected or name.published.latest < rival.published.earliest
+        }
+      }
+    }
+  }
+
+  // No two species are accepted under the same name.
+  claim every i in 0..result.size, j in 0..i {
+    if result[i].species.verdict is :accepted(a) and result[j].species.verdict is :accepted(b) {
+      a.current_genus != b.current_genus or a.epithet != b.epithet
+    }
+  }
+
+  groups = group_by_species(names)
+  var entries = List<Entry>()
+  for at, group in groups {
+    invariant entries.size == at
+    invariant every i in 0..at { entries[i].first == groups[i][0].name }
+    invariant every entry in entries {
+      entry.has_right_verdict(names) and entry.has_true_reasons(names)
+    }
+
+    invariant every i in 0..at {
+      every each in groups[i] { entries[i].species.lists(each.name) }
+    }
+
+    entry = Entry { first: group[0].name, species: priority.settle(group) }
+    proof verdict_carries_over(entry, group, names)
+    proof reasons_carry_over(entry, group, names)
+    entries.push(entry)
+  }
+
+  entries
+}
+
+fn group_by_species(names: [Name]) -> List<List<Candidate>> {
+  claim every group in result { is_group(group, names) }
+  claim every name in names {
+    any group in result {
+      any each in group { each.name == name }
+    }
+  }
+
+  claim every i in 0..result.size, j in 0..i {
+    result[i][0].name.species != result[j][0].name.species
+  }
+
+  homonyms.assess(names).group_by(each => each.name.species).values()
 }

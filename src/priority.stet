@@ -31,6 +31,14 @@ pub spec fn Loss.is_true_of(self, candidate: Candidate, candidates: [Candidate])
   }
 }
 
+pub spec fn Species.has_true_reasons(self, candidates: [Candidate]) -> Bool {
+  every synonym in @synonyms {
+    any each in candidates {
+      each.name == synonym.name and synonym.loss.is_true_of(each, candidates)
+    }
+  }
+}
+
 pub spec fn is_out(candidate: Candidate) -> Bool { candidate.standing is :suppressed | :homonym(_) }
 
 pub spec fn is_in_contention(candidate: Candidate, candidates: [Candidate]) -> Bool {
@@ -55,11 +63,7 @@ pub spec fn Verdict.is_true_of(self, candidates: [Candidate]) -> Bool {
 pub fn settle(candidates: [Candidate]) -> Species {
   claim result.verdict.is_true_of(candidates)
   claim every each in candidates { result.lists(each.name) }
-  claim every synonym in result.synonyms {
-    any each in candidates {
-      each.name == synonym.name and synonym.loss.is_true_of(each, candidates)
-    }
-  }
+  claim result.has_true_reasons(candidates)
 
   leader = find_leader(candidates)
   contenders = candidates.filter(each => loss_of(each, leader) is none)
