@@ -59,13 +59,14 @@ pub fn build(names: [Name]) -> List<Entry> {
     entry.has_right_verdict(names) and entry.has_true_reasons(names)
   }
 
-  // Every name is listed under its species, and each species has one entry.
+  // Every name is listed under its species, none is added, and each species has one entry.
   claim every name in names {
     any entry in result {
       entry.first.species == name.species and entry.species.lists(name)
     }
   }
 
+  claim result.sum(entry => entry.species.name_count()) == names.size
   claim every i in 0..result.size, j in 0..i { result[i].first.species != result[j].first.species }
 
   // An accepted name is never suppressed. Unless it's protected, it's older than all of its
@@ -91,6 +92,8 @@ pub fn build(names: [Name]) -> List<Entry> {
   var entries = List<Entry>()
   for at, group in groups {
     invariant entries.size == at
+    invariant entries.sum(entry => entry.species.name_count())
+      == groups[..at].sum(each => each.size)
     invariant every i in 0..at { entries[i].first == groups[i][0].name }
     invariant every entry in entries {
       entry.has_right_verdict(names) and entry.has_true_reasons(names)
@@ -110,6 +113,7 @@ pub fn build(names: [Name]) -> List<Entry> {
 }
 
 fn group_by_species(names: [Name]) -> List<List<Candidate>> {
+  claim result.sum(group => group.size) == names.size
   claim every group in result { is_group(group, names) }
   claim every name in names {
     any group in result {
@@ -121,5 +125,13 @@ fn group_by_species(names: [Name]) -> List<List<Candidate>> {
     result[i][0].name.species != result[j][0].name.species
   }
 
-  homonyms.assess(names).group_by(each => each.name.species).values()
+  candidates = homonyms.assess(names)
+  groups = candidates.group_by(each => each.name.species)
+  prove groups.values().sum(group => group.size) == candidates.size by {
+    sum_by_groups(candidates, each => each.name.species, groups, _ => 1)
+    prove every entry in groups.entry_list() { entry.value.sum(_ => 1) == entry.value.size }
+    prove groups.entry_list().sum(entry => entry.value.size) == candidates.size
+  }
+
+  groups.values()
 }

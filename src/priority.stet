@@ -14,6 +14,14 @@ pub type Loss = outranked(Name) | homonym(Name) | suppressed
 pub data Synonym { name: Name, loss: Loss }
 pub data Species { verdict: Verdict, synonyms: List<Synonym> }
 
+pub fn Species.name_count(self) -> Int {
+  @synonyms.size + match @verdict {
+    :accepted(_) => 1
+    :undecided(contenders) => contenders.size
+    :needs_new_name => 0
+  }
+}
+
 pub spec fn Species.lists(self, name: Name) -> Bool {
   @synonyms.any(synonym => synonym.name == name) or match @verdict {
     :accepted(accepted) => accepted == name
@@ -63,6 +71,7 @@ pub spec fn Verdict.is_true_of(self, candidates: [Candidate]) -> Bool {
 pub fn settle(candidates: [Candidate]) -> Species {
   claim result.verdict.is_true_of(candidates)
   claim every each in candidates { result.lists(each.name) }
+  claim result.name_count() == candidates.size
   claim result.has_true_reasons(candidates)
 
   leader = find_leader(candidates)

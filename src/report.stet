@@ -111,16 +111,8 @@ fn where_they_clash(rival: Name, name: Name) -> Text {
   }
 }
 
-fn name_count(entry: Entry) -> Int {
-  entry.species.synonyms.size + match entry.species.verdict {
-    :accepted(_) => 1
-    :undecided(contenders) => contenders.size
-    :needs_new_name => 0
-  }
-}
-
 fn summary(entries: [Entry]) -> Text {
-  names = entries.sum(entry => name_count(entry)).with_noun("name", "names")
+  names = entries.sum(entry => entry.species.name_count()).with_noun("name", "names")
   accepted = entries.count(entry => entry.species.verdict is :accepted(_))
   undecided = entries.count(entry => entry.species.verdict is :undecided(_))
   nameless = entries.count(entry => entry.species.verdict is :needs_new_name)
