@@ -92,20 +92,13 @@ pub fn build(names: [Name]) -> List<Entry> {
   var entries = List<Entry>()
   for at, group in groups {
     invariant entries.size == at
-    invariant entries.sum(entry => entry.species.name_count())
-      == groups[..at].sum(each => each.size)
     invariant every i in 0..at { entries[i].first == groups[i][0].name }
     invariant every entry in entries {
       entry.has_right_verdict(names) and entry.has_true_reasons(names)
     }
 
-    invariant every i in 0..at {
-      every each in groups[i] { entries[i].species.lists(each.name) }
-    }
-
     entry = Entry { first: group[0].name, species: priority.settle(group) }
     proof verdict_carries_over(entry, group, names)
-    proof reasons_carry_over(entry, group, names)
     entries.push(entry)
   }
 

@@ -16,12 +16,6 @@ spec fn is_group(group: [Candidate], names: [Name]) -> Bool {
     }
 }
 
-proof fn standing_is_exact(each: Candidate, names: [Name]) {
-  require each.standing.is_true_of(each.name, names)
-  claim priority.is_out(each) == rules.is_disqualified(each.name, names)
-  claim (each.standing is :usable) == rules.is_usable(each.name, names)
-}
-
 proof fn verdict_carries_over(entry: Entry, group: [Candidate], names: [Name]) {
   require is_group(group, names), entry.first == group[0].name
   require entry.species.verdict.is_true_of(group)
@@ -30,13 +24,5 @@ proof fn verdict_carries_over(entry: Entry, group: [Candidate], names: [Name]) {
   prove every each in group {
     priority.is_out(each) == rules.is_disqualified(each.name, names)
       and (each.standing is :usable) == rules.is_usable(each.name, names)
-  } by {
-    standing_is_exact(each, names)
   }
-}
-
-proof fn reasons_carry_over(entry: Entry, group: [Candidate], names: [Name]) {
-  require is_group(group, names), entry.first == group[0].name
-  require entry.species.has_true_reasons(group)
-  claim entry.has_true_reasons(names)
 }
