@@ -113,11 +113,11 @@ fn where_they_clash(rival: Name, name: Name) -> Text {
 
 fn summary(entries: [Entry]) -> Text {
   names = entries.sum(entry => entry.species.name_count()).with_noun("name", "names")
-  accepted = entries.count(entry => entry.species.verdict is :accepted(_))
-  undecided = entries.count(entry => entry.species.verdict is :undecided(_))
-  nameless = entries.count(entry => entry.species.verdict is :needs_new_name)
-  totals = "{entries.size} species from {names}: {accepted} accepted, {undecided} undecided,"
-    + " {nameless} needing a new name.\n"
+  accepted = entries.count(entry => entry.species.verdict is :accepted(_)).with_commas()
+  undecided = entries.count(entry => entry.species.verdict is :undecided(_)).with_commas()
+  nameless = entries.count(entry => entry.species.verdict is :needs_new_name).with_commas()
+  totals = "{entries.size.with_commas()} species from {names}: {accepted} accepted,"
+    + " {undecided} undecided, {nameless} needing a new name.\n"
 
   var unsettled = entries.filter_map(entry => {
     if entry.species.verdict is :accepted(_) { none } else { some("  {heading(entry)}\n") }

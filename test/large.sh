@@ -1,0 +1,33 @@
+#!/bin/sh
+# Runs a million names through the built program, and checks the totals.
+set -eu
+
+awk 'function word(n,  text) {
+  text = ""
+  do { text = text substr("abcdefghijklmnopqrstuvwxyz", n % 26 + 1, 1); n = int(n / 26) } while (n > 0)
+  return text
+}
+BEGIN {
+  print "species_id,original_genus,epithet,author,date,current_genus,ruling"
+
+  # Each genus has one species that is accepted, one that needs a new name and one that is undecided.
+  for (g = 0; g < 150000; g++) {
+    genus = "G" word(g)
+    printf "a%d,%s,primus,Adler,1758,%s,suppressed\n", g, genus, genus
+    printf "a%d,%s,albus,Brandt,1800,%s,\n", g, genus, genus
+    printf "a%d,%s,serus,Castro,1900,%s,\n", g, genus, genus
+    printf "b%d,%s,albus,Dubois,1850,Other%s,\n", g, genus, genus
+    printf "c%d,%s,vagus,Eriksen,1850,%s,\n", g, genus, genus
+    printf "c%d,%s,exactus,Faure,1850-06,%s,\n", g, genus, genus
+  }
+
+  # One species has 98,000 names, and one name was given to 2,000 species in the same year.
+  for (i = 0; i < 98000; i++) printf "many,Aus,e%s,Gray,%d,Aus,\n", word(i), i == 5 ? 1758 : 1900
+  for (i = 0; i < 2000; i++) printf ",Bus,idem,Author %d,1850,Bus,\n", i
+}' > names.csv
+
+"$PROGRAM" names.csv > checklist.txt
+grep 'species from' checklist.txt > totals
+echo '452,001 species from 1,000,000 names: 150,001 accepted, 152,000 undecided, 150,000 needing a new name.' |
+  diff - totals
+grep -qx 'Aus ef Gray, 1758' checklist.txt
