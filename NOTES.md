@@ -27,3 +27,5 @@
 - Any other name does, even if it's a junior synonym or is itself a younger homonym.
 - Identical names that were given to the same species are synonyms, and not homonyms.
 - Two names of the very same day are undecided, like two whose dates overlap.
+- A name can't have two rows, by its original genus, epithet, author and date, unless they have two
+  different species_ids. Then the two are homonyms of each other.
