@@ -70,8 +70,8 @@ These are proved for any list of names:
   first by protection, and then by age.
 - No two species are accepted under the same name.
 - A species is flagged as needing a new name exactly when all of its names are disqualified.
-- A species is undecided only if several of its names could still win, or the one that could is a
-  possible homonym.
+- A species is undecided only if several of its names are in contention, or the one that is may be a
+  junior homonym. Such a name isn't disqualified, and none of the usable names surely comes before it.
 - Every name is listed under its own species, none is added, and each reason for a loss is true.
 - A name's author and year are in parentheses exactly when its current genus isn't its original one.
 
