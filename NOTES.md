@@ -10,6 +10,9 @@
   between them, and the checklist says so.
 - **Are albus and alba identical?** No. Epithets are compared letter by letter, and an ending isn't
   changed to agree with a new genus.
+- **Are two rows one name if their dates only overlap,** like Aus bus Smith, 1758 and Aus bus Smith,
+  1758-03? No, since an author can publish a name twice. So a ruling in one row doesn't reach the
+  other, which may be accepted with the same citation. Refusing such rows would be the safer rule.
 
 ## Rules that must always hold
 1. A disqualified name is never accepted, whether it's suppressed or a younger homonym.
@@ -28,4 +31,5 @@
 - Identical names that were given to the same species are synonyms, and not homonyms.
 - Two names of the very same day are undecided, like two whose dates overlap.
 - A name can't have two rows, by its original genus, epithet, author and date, unless they have two
-  different species_ids. Then the two are homonyms of each other.
+  different species_ids. Then the two are homonyms of each other. Dates that mean the same days are
+  the same date, however they're written.

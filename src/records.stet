@@ -1,5 +1,6 @@
 // Reads the curator's records, which are CSV with a row for each name.
 import csv
+import time { Date }
 import unicode
 import ./dates
 import ./names { Author, Name, Ruling }
@@ -20,11 +21,24 @@ const required_columns: List<Text> = [
 type Register {
   names: List<Name> = [],
   species_by_id: Map<Text, FirstRow> = Map(),
-  mentions_by_name: Map<Text, List<Mention>> = Map(),
+  mentions_by_name: Map<Identity, List<Mention>> = Map(),
 }
 
 type FirstRow { line: Int, current_genus: Text }
 type Mention { line: Int, species: Int? }
+
+// What makes two rows the same name. A date counts by the days that it means, however it's written.
+data Identity { genus: Text, epithet: Text, author: Text, earliest: Date, latest: Date }
+
+fn identity_of(name: Name) -> Identity {
+  Identity {
+    genus: name.original_genus,
+    epithet: name.epithet,
+    author: unicode.name_key(name.author),
+    earliest: name.published.earliest,
+    latest: name.published.latest,
+  }
+}
 
 pub fn parse(text: Str) -> List<Name> {
   var register = Register {}, mistakes = List<Mistake>()
@@ -81,9 +95,8 @@ fn Register.add(edit self, take name: Name, line: Int) {
 // A second row for a name could get it accepted despite a ruling in the first. An author may have
 // given one name to two species at once, but then two species_ids have to say so.
 fn Register.refuse_repeat(edit self, name: Name, line: Int) {
-  identity = "{name.original_genus} {name.epithet} {name.published.written} {name.author}"
   mention = Mention { line, species: if name.species_id.is_empty() { none } else { name.species } }
-  edit mentions = @mentions_by_name.get_or_insert(unicode.name_key(identity), [])
+  edit mentions = @mentions_by_name.get_or_insert(identity_of(name), [])
   for earlier in mentions {
     if earlier.species is none or mention.species is none or earlier.species == mention.species {
       fail BadRow { message: "this repeats the name on line {earlier.line}" }

@@ -1,3 +1,4 @@
+import random
 import ./samples { name }
 
 const header = "species_id,original_genus,epithet,author,date,current_genus,ruling\n"
@@ -69,6 +70,12 @@ test "a name can't be listed twice, unless it's for two different species_ids" {
   expect mistakes_in(header + "1,Aus,bus,Smith,1758,Aus,\n2,Aus,bus,Smith,1758,Aus,\n").is_empty()
 }
 
+test "a name is the same one however its date is written" {
+  date = each("1758..1758", "1758-01..1758-12", "1758-01-01..1758")
+  rows = "1,Aus,bus,Smith,1758,Aus,suppressed\n1,Aus,bus,Smith,{date},Aus,\n"
+  expect mistakes_in(header + rows) == ["3: this repeats the name on line 2"]
+}
+
 test "a missing column is named" {
   expect mistakes_in(header.replace("author,date", "autor"))
     == ["1: the header has no column for author, date"]
@@ -103,4 +110,124 @@ test "a ruling isn't dropped for a slip in its cell or its heading" {
 
   expect mistakes_in(header.replace("ruling", "rulings"))
     == ["1: the header has no column for ruling"]
+}
+
+// Each cell of a drawn row means one of a few things, and is typed in one of two ways.
+table Label | plain: Str | odd: Str {
+  blank     | ""         | " \u{a0}"
+  lion      | "sea lion" | " SEA  Lion"
+  moth      | "moth"     | "\"Moth\""
+}
+
+table Genus | plain: Str | odd: Str {
+  aus       | "Aus"      | " aUS"
+  bus       | "Bus"      | "bus "
+}
+
+table Epithet | plain: Str | odd: Str {
+  albus       | "albus"    | "Albus"
+  alba        | "alba"     | " ALBA"
+}
+
+table Writer | plain: Str      | odd: Str {
+  smith      | "Smith & Jones" | "SMITH  &\tJones"
+  muller     | "Müller"        | "mu\u{308}ller"
+}
+
+table When | plain: Str | odd: Str {
+  year     | "1758"     | "1758-01..1758-12-31"
+  lost     | "unknown"  | "UNKNOWN"
+}
+
+table Decision | plain: Str            | odd: Str                | source: Str {
+  no_ruling    | ","                   | " , "                   | ""
+  suppressed   | "suppressed,"         | "Suppressed, "          | ""
+  protected    | "protected,Opinion 1" | "PROTECTED, Opinion  1" | "Opinion 1"
+}
+
+data Naming { genus: Genus, epithet: Epithet, writer: Writer, when: When }
+data Row { label: Label, naming: Naming, home: Genus, decision: Decision, is_odd: Bool }
+
+fn Row.typed(self) -> Text {
+  Naming { genus, epithet, writer, when } = @naming
+  if @is_odd {
+    "{@decision.odd},{@label.odd},{genus.odd},{epithet.odd},{writer.odd},{when.odd},{@home.odd}"
+  } else {
+    "{@decision.plain},{@label.plain},{genus.plain},{epithet.plain},{writer.plain},{when.plain},"
+      + @home.plain
+  }
+}
+
+fn Row.shares_label(self, other: Row) -> Bool { @label != :blank and @label == other.label }
+
+fn Row.repeats(self, other: Row) -> Bool {
+  @naming == other.naming and (@label == :blank or other.label == :blank or @label == other.label)
+}
+
+// Compares each row with all of those above it. The header is line 1.
+fn expected_mistakes(rows: [Row]) -> List<Text> {
+  var mistakes = List<Text>(), kept = List<Int>()
+  for at, row in rows {
+    if rows.find_where(other => row.shares_label(other)) is some(first)
+        and rows[first].home != row.home {
+      mistakes.push(
+        "{at + 2}: current_genus is {row.home.plain}, but line {first + 2} puts the same species"
+          + " in {rows[first].home.plain}"
+      )
+    } else if kept.first_where(earlier => row.repeats(rows[earlier])) is some(earlier) {
+      mistakes.push("{at + 2}: this repeats the name on line {earlier + 2}")
+    } else {
+      kept.push(at)
+    }
+  }
+
+  mistakes
+}
+
+fn expect_read_as_meant(rows: [Row]) {
+  text = with_source + rows.map(row => row.typed()).join("\n")
+  mistakes = expected_mistakes(rows)
+  expect mistakes_in(text) == mistakes
+  if not mistakes.is_empty() { return }
+
+  names = parse(text)
+  expect names.size == rows.size
+  for at, row in rows {
+    found = names[at]
+    expect found.species_id.lower_ascii() == row.label.plain
+    expect found.original_genus == row.naming.genus.plain
+    expect found.epithet == row.naming.epithet.plain
+    expect unicode.name_key(found.author) == unicode.name_key(row.naming.writer.plain)
+    expect found.published.year() == if row.naming.when == :year { "1758" } else { "date unknown" }
+    expect found.current_genus == row.home.plain
+    expect found.is_suppressed() == (row.decision == :suppressed)
+    expect found.is_protected() == (row.decision == :protected)
+    expect found.ruling_source == row.decision.source
+    for other in 0..at {
+      expect (found.species == names[other].species) == row.shares_label(rows[other])
+    }
+  }
+}
+
+test "rows are grouped or refused by what they mean, however they're typed" (rows: List<Row>) {
+  expect_read_as_meant(rows)
+}
+
+// Generated rows are seldom the same name, or one cell away from it.
+test "and so are 3,000 short lists of names that are nearly alike" {
+  var rng = random.new(1758)
+  for _ in 0..3000 {
+    expect_read_as_meant(List.filled_by(2 + rng.below(3), _ => Row {
+      label: Label.all[rng.below(3)],
+      naming: Naming {
+        genus: if rng.below(4) > 0 { :aus } else { :bus },
+        epithet: if rng.below(4) > 0 { :albus } else { :alba },
+        writer: if rng.below(4) > 0 { :muller } else { :smith },
+        when: if rng.below(4) > 0 { :year } else { :lost },
+      },
+      home: if rng.below(6) > 0 { :aus } else { :bus },
+      decision: Decision.all[rng.below(3)],
+      is_odd: rng.below(2) == 0,
+    }))
+  }
 }
