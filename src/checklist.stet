@@ -55,6 +55,8 @@ pub spec fn Entry.has_true_reasons(self, names: [Name]) -> Bool {
 }
 
 pub fn build(names: [Name]) -> List<Entry> {
+  proved require rules.is_catalog(names)
+
   claim every entry in result {
     entry.has_right_verdict(names) and entry.has_true_reasons(names)
   }

@@ -1,5 +1,6 @@
 // A published name, and how it's cited.
 import ./dates { Published }
+import ./rules
 
 // An author who came with parentheses would make an unmoved species look moved.
 pub type Author = Text where it.size > 0 and it[0] != '('
@@ -47,6 +48,9 @@ pub fn Name.citation(self) -> Text { "{@current_genus} {@epithet} {@authorship()
 
 // Puts names oldest first, in an order that owes nothing to the order of the records.
 pub fn sort(edit names: List<Name>) {
+  claim is_permutation(names, old names)
+  claim if rules.is_catalog(old names) { rules.is_catalog(names) }
+
   names.sort_by(
     name => (
       (name.published.earliest, name.published.latest, name.published.written[..]),

@@ -1,52 +1,30 @@
 // Reads the curator's records, which are CSV with a row for each name.
 import csv
-import time { Date }
 import unicode
 import ./dates
 import ./names { Author, Name, Ruling }
+import ./register { BadRow, Register }
+import ./rules
 
 pub data Mistake { line: Int, message: Text }
 
 // The records can't be used. This holds every mistake that was found, and not just the first.
 pub data Rejected { mistakes: List<Mistake> }
 
-type BadRow { message: Text }
-
 // `ruling` is required even if it's empty, or a slip in its heading would drop every ruling.
 const required_columns: List<Text> = [
   "species_id", "original_genus", "epithet", "author", "date", "current_genus", "ruling",
 ]
 
-// What the rows so far have said, which a later row has to agree with.
-type Register {
-  names: List<Name> = [],
-  species_by_id: Map<Text, FirstRow> = Map(),
-  mentions_by_name: Map<Identity, List<Mention>> = Map(),
-}
-
-type FirstRow { line: Int, current_genus: Text }
-type Mention { line: Int, species: Int? }
-
-// What makes two rows the same name. A date counts by the days that it means, however it's written.
-data Identity { genus: Text, epithet: Text, author: Text, earliest: Date, latest: Date }
-
-fn identity_of(name: Name) -> Identity {
-  Identity {
-    genus: name.original_genus,
-    epithet: name.epithet,
-    author: unicode.name_key(name.author),
-    earliest: name.published.earliest,
-    latest: name.published.latest,
-  }
-}
-
 pub fn parse(text: Str) -> List<Name> {
-  var register = Register {}, mistakes = List<Mistake>()
+  claim if succeeds { rules.is_catalog(result) }
+
+  var known = Register(), mistakes = List<Mistake>()
   {
     var reader = open(text)
     while reader.next() {
       if reader.row.all(cell => unicode.trim(cell).is_empty()) { continue }
-      register.add(read_name(reader), reader.line) catch BadRow { message } {
+      known.add(read_name(reader), reader.line) catch BadRow { message } {
         mistakes.push(Mistake { line: reader.line, message })
       }
     }
@@ -56,7 +34,7 @@ pub fn parse(text: Str) -> List<Name> {
   }
 
   if not mistakes.is_empty() { fail Rejected { mistakes } }
-  take register.names
+  known.into_names()
 }
 
 fn open(text: Str) -> csv.Reader {
@@ -71,10 +49,9 @@ fn open(text: Str) -> csv.Reader {
   reader
 }
 
-// A species is numbered by the line of its first row, so each name starts as a species of its own.
 fn read_name(reader: csv.Reader) -> Name {
   Name {
-    species: reader.line,
+    species: 0,  // The register numbers it.
     species_id: cell(reader, "species_id"),
     original_genus: read_genus(reader, "original_genus"),
     epithet: read_epithet(reader),
@@ -84,43 +61,6 @@ fn read_name(reader: csv.Reader) -> Name {
     ruling: read_ruling(reader),
     ruling_source: read_ruling_source(reader),
   }
-}
-
-fn Register.add(edit self, take name: Name, line: Int) {
-  if not name.species_id.is_empty() { name.species = @join_species(name, line) }
-  @refuse_repeat(name, line)
-  @names.push(name)
-}
-
-// A second row for a name could get it accepted despite a ruling in the first. An author may have
-// given one name to two species at once, but then two species_ids have to say so.
-fn Register.refuse_repeat(edit self, name: Name, line: Int) {
-  mention = Mention { line, species: if name.species_id.is_empty() { none } else { name.species } }
-  edit mentions = @mentions_by_name.get_or_insert(identity_of(name), [])
-  for earlier in mentions {
-    if earlier.species is none or mention.species is none or earlier.species == mention.species {
-      fail BadRow { message: "this repeats the name on line {earlier.line}" }
-    }
-  }
-
-  mentions.push(mention)
-}
-
-// Returns the number of the species that the name's species_id stands for.
-fn Register.join_species(edit self, name: Name, line: Int) -> Int {
-  first = @species_by_id.get_or_insert(unicode.name_key(name.species_id), FirstRow {
-    line,
-    current_genus: name.current_genus,
-  })
-
-  if first.current_genus != name.current_genus {
-    fail BadRow {
-      message: "current_genus is {name.current_genus}, but line {first.line} puts the same species"
-        + " in {first.current_genus}",
-    }
-  }
-
-  first.line
 }
 
 // Returns the cell with its whitespace tidied, so that it's safe to print on one line.

@@ -13,7 +13,7 @@ fn mistakes_in(text: Str) -> List<Text> {
 
 test "a row is read as a name, whatever its capitals and spaces" {
   expect parse(header + ", FELIS ,Leo,\u{a0}Smith ,1758,panthera,\n")
-    == [name("Felis>Panthera", "leo", "1758", species: 2)]
+    == [name("Felis>Panthera", "leo", "1758", species: 0)]
 }
 
 test "a spreadsheet's export is read, with its own columns and empty rows" {
@@ -28,7 +28,7 @@ test "a spreadsheet's export is read, with its own columns and empty rows" {
 test "rows with one species_id are one species, and a row with none stands alone" {
   starts = ["lion,Aus,bus", ",Aus,cus", "LION,Aus,dus", ",Aus,fus", "tiger,Aus,eus"]
   rows = starts.map(start => "{start},Smith,1758,Aus,")
-  expect parse(header + rows.join("\n")).map(each => each.species) == [2, 3, 2, 5, 6]
+  expect parse(header + rows.join("\n")).map(each => each.species) == [0, 1, 0, 3, 4]
 }
 
 test "every bad row is reported, with its line" {

@@ -1,6 +1,35 @@
 // The rules of naming, in the terms that the claims use. None of this runs, and it calls none of
 // the code that it's a check on.
+import unicode
 import ./names { Name }
+
+// The curator judged these two to mean the same species.
+pub spec fn share_label(a: Name, b: Name) -> Bool {
+  a.species_id != ""
+    and b.species_id != ""
+    and unicode.name_key(a.species_id) == unicode.name_key(b.species_id)
+}
+
+// These are two rows for one name, and no species_ids say that it was given to two species.
+pub spec fn is_repeat(a: Name, b: Name) -> Bool {
+  a.original_genus == b.original_genus
+    and a.epithet == b.epithet
+    and unicode.name_key(a.author) == unicode.name_key(b.author)
+    and a.published.earliest == b.published.earliest
+    and a.published.latest == b.published.latest
+    and (a.species_id == "" or b.species_id == "" or share_label(a, b))
+}
+
+pub spec fn are_consistent(a: Name, b: Name) -> Bool {
+  not is_repeat(a, b)
+    and (a.species == b.species) == share_label(a, b)
+    and (a.species != b.species or a.current_genus == b.current_genus)
+}
+
+// Each is a different name, under the species that the curator gave it, which sits in one genus.
+pub spec fn is_catalog(names: [Name]) -> Bool {
+  every i in 0..names.size, j in 0..i { are_consistent(names[i], names[j]) }
+}
 
 pub spec fn is_older(a: Name, b: Name) -> Bool { a.published.latest < b.published.earliest }
 

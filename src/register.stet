@@ -1,0 +1,113 @@
+// Collects names one row at a time. It gives each its species, and refuses any that contradicts an
+// earlier row.
+import time { Date }
+import unicode
+import ./names { Name }
+import ./rules
+
+part proofs/register
+
+pub data BadRow { message: Text }
+
+pub type Register {
+  pub readonly names: List<Name> = [],
+  next_number: Int = 0,
+  species_by_id: Map<Text, FirstRow> = Map(),
+  mentions_by_name: Map<Identity, List<Mention>> = Map(),
+}
+  claim rules.is_catalog(@names)
+
+  // The rest say why: no number is given out twice, and neither map forgets a name.
+  claim is_numbered(@names, @species_by_id, @next_number)
+  claim every name in @names { has_first_row(name, @species_by_id) }
+  claim every name in @names { is_mentioned(name, @mentions_by_name) }
+
+type FirstRow { line: Int, species: Int, current_genus: Text }
+type Mention { line: Int, species: Int? }
+
+// What makes two rows the same name. A date counts by the days that it means, however it's written.
+data Identity { genus: Text, epithet: Text, author: Text, earliest: Date, latest: Date }
+
+fn identity_of(name: Name) -> Identity {
+  Identity {
+    genus: name.original_genus,
+    epithet: name.epithet,
+    author: unicode.name_key(name.author),
+    earliest: name.published.earliest,
+    latest: name.published.latest,
+  }
+}
+
+pub fn Register.new() -> Register { Register {} }
+
+// Adds the name as it is, except that this numbers its species.
+pub fn Register.add(edit self, take name: Name, line: Int) {
+  claim if fails {
+    @names == old @names
+  } else {
+    @names.last() is some(added)
+      and @names == old @names + [Name { ..old name, species: added.species }]
+  }
+
+  name.species = @next_number
+  @next_number += 1
+  if not name.species_id.is_empty() {
+    first = @species_by_id.get_or_insert(unicode.name_key(name.species_id), FirstRow {
+      line,
+      species: name.species,
+      current_genus: name.current_genus,
+    })
+
+    refuse_other_genus(name, first)
+    name.species = first.species
+  }
+
+  spec before = @mentions_by_name
+  prove every earlier in @names { is_mentioned(earlier, before) }
+  refuse_repeat(edit @mentions_by_name, name, line)
+  prove every earlier in @names {
+    if rules.is_repeat(name, earlier) { identity_of(earlier) == identity_of(name) }
+  }
+
+  prove every earlier in @names {
+    if rules.share_label(name, earlier) { earlier.species == name.species }
+  }
+
+  prove if before.get(identity_of(name)) is some(mentions) {
+    every mention in mentions {
+      mention.species is some(number) and number != name.species and name.species_id != ""
+    }
+  }
+
+  prove every earlier in @names { not rules.is_repeat(name, earlier) }
+  @names.push(name)
+}
+
+fn refuse_other_genus(name: Name, first: FirstRow) {
+  if first.current_genus != name.current_genus {
+    fail BadRow {
+      message: "current_genus is {name.current_genus}, but line {first.line} puts the same species"
+        + " in {first.current_genus}",
+    }
+  }
+}
+
+// A second row for a name could get it accepted despite a ruling in the first. An author may have
+// given one name to two species at once, but then two species_ids have to say so.
+fn refuse_repeat(edit mentions_by_name: Map<Identity, List<Mention>>, name: Name, line: Int) {
+  mention = Mention { line, species: if name.species_id.is_empty() { none } else { name.species } }
+  edit mentions = mentions_by_name.get_or_insert(identity_of(name), [])
+  for earlier in mentions {
+    if earlier.species is none or mention.species is none or earlier.species == mention.species {
+      fail BadRow { message: "this repeats the name on line {earlier.line}" }
+    }
+  }
+
+  mentions.push(mention)
+}
+
+pub fn Register.into_names(take self) -> List<Name> {
+  claim result == old @names
+
+  take @names
+}
