@@ -20,7 +20,8 @@
    a new name exactly when all of its names are disqualified.
 3. No two species are accepted under the same name.
 4. The program never guesses. If the dates can't settle which name wins, I'm told so, and if they
-   can, I'm given the name.
+   can, I'm given the name. A name is marked as in contention only if it wins in some order of
+   publication that the dates allow.
 5. Author and year are in parentheses exactly when the species sits outside the name's original genus.
 6. Every name that I gave is in the checklist, under its own species, and one that lost has a true
    reason beside it.
@@ -29,6 +30,8 @@
 - A suppressed name counts for nothing: it doesn't make a younger homonym unusable.
 - Any other name does, even if it's a junior synonym or is itself a younger homonym.
 - Identical names that were given to the same species are synonyms, and not homonyms.
+- A name has lost if an identical name of its species comes before it, and could only be disqualified
+  by a homonym that would disqualify both. The species is still undecided.
 - Two names of the very same day are undecided, like two whose dates overlap.
 - A name can't have two rows, by its original genus, epithet, author and date, unless they have two
   different species_ids. Then the two are homonyms of each other. Dates that mean the same days are

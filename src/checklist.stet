@@ -18,13 +18,11 @@ pub spec fn is_winner(name: Name, names: [Name]) -> Bool {
   }
 }
 
-// The name isn't disqualified, and none of the species' usable names comes before it.
+// The name isn't disqualified, and none of its species' names is sure to keep it from winning.
 pub spec fn may_win(name: Name, names: [Name]) -> Bool {
-  names.has(name) and not rules.is_disqualified(name, names) and every other in names {
-    if other.species == name.species and rules.is_usable(other, names) {
-      not rules.takes_precedence(other, name)
-    }
-  }
+  names.has(name)
+    and not rules.is_disqualified(name, names)
+    and every other in names { not rules.overshadows(other, name, names) }
 }
 
 pub spec fn Entry.has_right_verdict(self, names: [Name]) -> Bool {
@@ -50,6 +48,9 @@ pub spec fn Entry.has_true_reasons(self, names: [Name]) -> Bool {
         and winner.species == @first.species
         and rules.is_usable(winner, names)
         and rules.takes_precedence(winner, synonym.name)
+      :overshadowed(senior) => names.has(senior)
+        and not rules.is_disqualified(senior, names)
+        and rules.overshadows(senior, synonym.name, names)
     }
   }
 }

@@ -20,6 +20,11 @@ pub spec fn Standing.is_true_of(self, name: Name, names: [Name]) -> Bool {
     :doubtful(rival) => names.has(rival)
       and not rules.is_safe_from(name, rival)
       and not rules.is_disqualified(name, names)
+      and every other in names {
+        if rival.current_genus == name.current_genus and other.current_genus != name.current_genus {
+          rules.is_safe_from(name, other)
+        }
+      }
   }
 }
 
@@ -49,6 +54,10 @@ fn standing(name: Name, primary: [Name], secondary: [Name]) -> Standing {
     rival.epithet == name.epithet and rival.current_genus == name.current_genus
   }
 
+  proved require every rival in primary {
+    if rival.current_genus == name.current_genus { secondary.has(rival) }
+  }
+
   claim result.is_true_of(name, primary + secondary)
 
   if name.is_suppressed() { return :suppressed }
@@ -57,8 +66,11 @@ fn standing(name: Name, primary: [Name], secondary: [Name]) -> Standing {
     else secondary.first_where(rival => surely_displaces(rival, name))
   if winner is some(rival) { return :homonym(rival) }
 
-  threat = primary.first_where(rival => may_displace(rival, name))
-    else secondary.first_where(rival => may_displace(rival, name))
+  // A threat from another genus is named first. Those in the name's own genus are common to all of
+  // its species' identical names, so `priority` can tell from this one whether they share them all.
+  threat = primary.first_where(
+    rival => rival.current_genus != name.current_genus and may_displace(rival, name)
+  ) else secondary.first_where(rival => may_displace(rival, name))
   if threat is some(rival) { :doubtful(rival) } else { :usable }
 }
 
@@ -66,8 +78,8 @@ fn standing(name: Name, primary: [Name], secondary: [Name]) -> Standing {
 // an older one only if both sit in one genus now, where they can't both be used.
 fn surely_displaces(rival: Name, name: Name) -> Bool {
   if not can_threaten(rival, name) { return false }
-  if rival.current_genus == name.current_genus { return rival.surely_outranks(name) }
-  not name.is_protected() and rival.published.is_surely_before(name.published)
+  if not name.is_protected() and rival.published.is_surely_before(name.published) { return true }
+  rival.surely_outranks(name) and rival.current_genus == name.current_genus
 }
 
 fn may_displace(rival: Name, name: Name) -> Bool {

@@ -72,6 +72,32 @@ test "damaged records are read or refused, with no panic or hang" (position: u16
 
 fn checklist_of(rows: [Text]) -> Text { checklist_text(header + rows.join("\n")) }
 
+test "a name isn't in contention if it could only win by an event that would disqualify it" {
+  text = checklist_of([
+    "1,Aus,albus,Adler,1800,Aus,",
+    "1,Aus,albus,Brandt,1850,Aus,",
+    "2,Aus,albus,Castro,unknown,Aus,",
+  ])
+
+  expect text.contains("  ? Aus albus Adler, 1800\n")
+  expect text.contains(
+    "  = Aus albus Brandt, 1850\n"
+      + "      Can't win against Aus albus Adler, 1800, which is older: 1800 against 1850.\n"
+      + "      If that proves to be a junior homonym, so does this.\n"
+  )
+}
+
+test "but it is if the older name has a possible homonym that it doesn't share" {
+  text = checklist_of([
+    "1,Bus,albus,Adler,1800,Aus,",
+    "1,Aus,albus,Brandt,1850,Aus,",
+    "2,Bus,albus,Castro,unknown,Aus,",
+    "3,Bus,albus,Dubois,unknown,Cus,",
+  ])
+
+  expect text.contains("  ? Aus albus Brandt, 1850\n")
+}
+
 // Returns the row whose name is cited in the line. Each row has an author of its own.
 fn cited_row(world: World, line: Str) -> Int {
   digit = line.cut_text("Author").1?.first_bytes(1) else panic("the line cites a name")
@@ -90,6 +116,9 @@ fn expect_true_reason(world: World, row: Int, reason: Str) {
   for history in world.histories() {
     if reason.starts_with("Homonym") {
       expect world.displaces(history, rival, row)
+    } else if reason.starts_with("Can't win") {
+      expect world.rows[rival].taxon == world.rows[row].taxon and world.beats(history, rival, row)
+      expect world.is_usable(history, rival) or not world.is_usable(history, row)
     } else {
       expect reason.starts_with("Synonym") and world.rows[rival].taxon == world.rows[row].taxon
       expect world.is_usable(history, rival) and world.beats(history, rival, row)
@@ -108,7 +137,9 @@ fn expect_section(world: World, taxon: Taxon, lines: [Str]) {
   if lines[0].contains("Author") { listed.push(cited_row(world, lines[0])) }
   for at, line in lines {
     if line.starts_with("  ? ") or line.starts_with("  = ") { listed.push(cited_row(world, line)) }
+    if line.starts_with("  ? ") { expect world.may_win(cited_row(world, line)) }
     if line.starts_with("  = ") {
+      expect not world.may_win(cited_row(world, line))
       expect_true_reason(world, cited_row(world, line), lines[at + 1].trim())
     }
   }

@@ -96,3 +96,7 @@ pub fn World.heading(self, taxon: Taxon) -> Text {
   if winners.any(winner => winner != winners[0]) { return "{placeholder}: UNDECIDED" }
   if winners[0] is some(i) { @citation(i) } else { "{placeholder}: NEEDS A NEW NAME" }
 }
+
+pub fn World.may_win(self, i: Int) -> Bool {
+  @histories().any(history => @winner(history, @rows[i].taxon) == i)
+}

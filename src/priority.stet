@@ -3,13 +3,20 @@ import ./homonyms { Candidate }
 import ./names { Name }
 import ./rules
 
+part proofs/priority
+
 pub type Verdict =
   | accepted(Name)
   | undecided(contenders: List<Candidate>)  // The dates can't say which of these wins, if any does.
   | needs_new_name
 
 // Why a name lost.
-pub type Loss = outranked(Name) | homonym(Name) | suppressed
+pub type Loss =
+  | outranked(Name)  // This usable name comes before it.
+  // This doubtful name comes before it, and if that's a homonym then so is it.
+  | overshadowed(Name)
+  | homonym(Name)
+  | suppressed
 
 pub data Synonym { name: Name, loss: Loss }
 pub data Species { verdict: Verdict, synonyms: List<Synonym> }
@@ -30,12 +37,22 @@ pub spec fn Species.lists(self, name: Name) -> Bool {
   }
 }
 
+pub spec fn casts_shadow(senior: Candidate, name: Name) -> Bool {
+  senior.standing is :doubtful(rival)
+    and senior.name.epithet == name.epithet
+    and rules.takes_precedence(senior.name, name)
+    and (rival.original_genus == name.original_genus or rival.current_genus == name.current_genus)
+}
+
 pub spec fn Loss.is_true_of(self, candidate: Candidate, candidates: [Candidate]) -> Bool {
   match self {
     :suppressed => candidate.standing is :suppressed
     :homonym(rival) => candidate.standing is :homonym(found) and found == rival
     :outranked(winner) => rules.takes_precedence(winner, candidate.name)
       and any each in candidates { each.standing is :usable and each.name == winner }
+    :overshadowed(senior) => any each in candidates {
+      each.name == senior and casts_shadow(each, candidate.name)
+    }
   }
 }
 
@@ -52,6 +69,7 @@ pub spec fn is_out(candidate: Candidate) -> Bool { candidate.standing is :suppre
 pub spec fn is_in_contention(candidate: Candidate, candidates: [Candidate]) -> Bool {
   not is_out(candidate) and every other in candidates {
     not (other.standing is :usable and rules.takes_precedence(other.name, candidate.name))
+      and not casts_shadow(other, candidate.name)
   }
 }
 
@@ -75,11 +93,25 @@ pub fn settle(candidates: [Candidate]) -> Species {
   claim result.has_true_reasons(candidates)
 
   leader = find_leader(candidates)
-  contenders = candidates.filter(each => loss_of(each, leader) is none)
+  doubts =
+    candidates.filter(each => each.standing is :doubtful(_)).group_by(each => each.name.epithet)
+  prove are_doubts_of(doubts, candidates)
+  prove every each in candidates {
+    (loss_of(each, leader, doubts) is none) == is_in_contention(each, candidates)
+  }
+
+  prove every each in candidates {
+    if loss_of(each, leader, doubts) is some(loss) { loss.is_true_of(each, candidates) }
+  }
+
+  proof one_stays_in_front(candidates)
+  contenders = candidates.filter(each => loss_of(each, leader, doubts) is none)
   synonyms = candidates.filter_map(each => {
-    loss_of(each, leader).map(loss => Synonym { name: each.name, loss })
+    loss_of(each, leader, doubts).map(loss => Synonym { name: each.name, loss })
   })
 
+  prove synonyms.size == candidates.count(each => loss_of(each, leader, doubts) is not none)
+  prove contenders.size + synonyms.size == candidates.size
   Species { verdict: verdict_on(contenders), synonyms }
 }
 
@@ -103,16 +135,26 @@ fn find_leader(candidates: [Candidate]) -> Name? {
   leader.name
 }
 
-// Returns none if the name may still win.
-fn loss_of(candidate: Candidate, leader: Name?) -> Loss? {
+// Returns none if the name may still win. `doubts` has the species' doubtful names, by epithet.
+fn loss_of(candidate: Candidate, leader: Name?, doubts: Map<Text, List<Candidate>>) -> Loss? {
   match candidate.standing {
     :suppressed => :suppressed
     :homonym(rival) => :homonym(rival)
     :usable | :doubtful(_) => {
-      best = try leader
-      if best.surely_outranks(candidate.name) { :outranked(best) } else { none }
+      name = candidate.name
+      if leader is some(best) and best.surely_outranks(name) { return :outranked(best) }
+      identical_names = try doubts.get(name.epithet)
+      senior = try identical_names.first_where(each => overshadows(each, name))
+      :overshadowed(senior.name)
     }
   }
+}
+
+// The name could only win if the senior one lost to its rival, which would then displace both.
+fn overshadows(senior: Candidate, name: Name) -> Bool {
+  :doubtful(rival) = senior.standing else return false
+  senior.name.surely_outranks(name)
+    and (rival.original_genus == name.original_genus or rival.current_genus == name.current_genus)
 }
 
 fn verdict_on(take contenders: List<Candidate>) -> Verdict {

@@ -82,6 +82,10 @@ fn why_lost(name: Name, loss: Loss) -> List<Text> {
   match loss {
     :suppressed => ["Suppressed by {ruling_source(name)}."]
     :outranked(winner) => ["Synonym of {winner.citation()}, {advantage(winner, name)}."]
+    :overshadowed(senior) => [
+      "Can't win against {senior.citation()}, {advantage(senior, name)}.",
+      "If that proves to be a junior homonym, so does this.",
+    ]
     :homonym(rival) => [
       "Homonym of {rival.citation()}, {advantage(rival, name)}.",
       where_they_clash(rival, name),

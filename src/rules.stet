@@ -61,6 +61,15 @@ pub spec fn is_safe_from(name: Name, rival: Name) -> Bool {
       and (name.ruling == :protected or is_older(name, rival)))
 }
 
+// The senior name comes first, and could only be lost to homonyms that the other shares. So either
+// it's usable or neither is, and the other never wins.
+pub spec fn overshadows(senior: Name, name: Name, names: [Name]) -> Bool {
+  senior.species == name.species
+    and senior.ruling != :suppressed
+    and takes_precedence(senior, name)
+    and every rival in names { is_safe_from(senior, rival) or are_homonyms(name, rival) }
+}
+
 // A name is neither disqualified nor usable if the dates leave it in doubt.
 pub spec fn is_disqualified(name: Name, names: [Name]) -> Bool {
   name.ruling == :suppressed or any rival in names { must_yield(name, rival) }
