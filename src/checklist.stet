@@ -25,13 +25,24 @@ pub spec fn may_win(name: Name, names: [Name]) -> Bool {
     and every other in names { not rules.overshadows(other, name, names) }
 }
 
+// A contender is said to be a possible homonym unless it's usable, and of a name that it may be.
+pub spec fn has_true_doubt(contender: Candidate, names: [Name]) -> Bool {
+  match contender.standing {
+    :usable => rules.is_usable(contender.name, names)
+    :doubtful(rival) => names.has(rival) and rules.may_be_junior_to(contender.name, rival)
+    :homonym(_) | :suppressed => false
+  }
+}
+
 pub spec fn Entry.has_right_verdict(self, names: [Name]) -> Bool {
   match @species.verdict {
     :accepted(name) => name.species == @first.species and is_winner(name, names)
     :undecided(contenders) => contenders.size > 0
       and (contenders.size > 1 or not rules.is_usable(contenders[0].name, names))
       and every each in contenders {
-        each.name.species == @first.species and may_win(each.name, names)
+        each.name.species == @first.species
+          and may_win(each.name, names)
+          and has_true_doubt(each, names)
       }
     :needs_new_name => every name in names {
       if name.species == @first.species { rules.is_disqualified(name, names) }

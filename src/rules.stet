@@ -61,6 +61,11 @@ pub spec fn is_safe_from(name: Name, rival: Name) -> Bool {
       and (name.ruling == :protected or is_older(name, rival)))
 }
 
+// The two are homonyms, their dates overlap, and no ruling settles it in the name's favor.
+pub spec fn may_be_junior_to(name: Name, rival: Name) -> Bool {
+  not is_safe_from(name, rival) and not is_older(name, rival) and not is_older(rival, name)
+}
+
 // The senior name comes first, and could only be lost to homonyms that the other shares. So either
 // it's usable or neither is, and the other never wins.
 pub spec fn overshadows(senior: Name, name: Name, names: [Name]) -> Bool {
