@@ -1,4 +1,5 @@
 // Builds the checklist of all species from their names.
+import ./histories
 import ./homonyms { Candidate }
 import ./names { Name }
 import ./priority { Species }
@@ -8,22 +9,6 @@ part proofs/checklist
 
 // `first` is any one of the species' names, which says what species it is and where it sits.
 pub data Entry { first: Name, species: Species }
-
-// The name is usable, and comes before each of the species' others that isn't disqualified.
-pub spec fn is_winner(name: Name, names: [Name]) -> Bool {
-  names.has(name) and rules.is_usable(name, names) and every other in names {
-    if other.species == name.species and other != name {
-      rules.is_disqualified(other, names) or rules.takes_precedence(name, other)
-    }
-  }
-}
-
-// The name isn't disqualified, and none of its species' names is sure to keep it from winning.
-pub spec fn may_win(name: Name, names: [Name]) -> Bool {
-  names.has(name)
-    and not rules.is_disqualified(name, names)
-    and every other in names { not rules.overshadows(other, name, names) }
-}
 
 // A contender is said to be a possible homonym unless it's usable, and of a name that it may be.
 pub spec fn has_true_doubt(contender: Candidate, names: [Name]) -> Bool {
@@ -36,12 +21,13 @@ pub spec fn has_true_doubt(contender: Candidate, names: [Name]) -> Bool {
 
 pub spec fn Entry.has_right_verdict(self, names: [Name]) -> Bool {
   match @species.verdict {
-    :accepted(name) => name.species == @first.species and is_winner(name, names)
+    :accepted(name) => name.species == @first.species and rules.is_winner(name, names)
     :undecided(contenders) => contenders.size > 0
+      and contenders.all_distinct(each => each.name)
       and (contenders.size > 1 or not rules.is_usable(contenders[0].name, names))
       and every each in contenders {
         each.name.species == @first.species
-          and may_win(each.name, names)
+          and rules.may_win(each.name, names)
           and has_true_doubt(each, names)
       }
     :needs_new_name => every name in names {
@@ -66,12 +52,27 @@ pub spec fn Entry.has_true_reasons(self, names: [Name]) -> Bool {
   }
 }
 
+// An accepted name wins in every order of publication that the dates allow, a contender wins in
+// some and not in others, and a name that lost wins in none.
+pub spec fn Entry.agrees_with_every_history(self, names: [Name]) -> Bool {
+  (every synonym in @species.synonyms { not histories.sometimes_wins(synonym.name, names) })
+    and match @species.verdict {
+      :accepted(name) => histories.always_wins(name, names)
+      :undecided(contenders) => every each in contenders {
+        histories.sometimes_wins(each.name, names) and not histories.always_wins(each.name, names)
+      }
+      :needs_new_name => true
+    }
+}
+
 pub fn build(names: [Name]) -> List<Entry> {
   proved require rules.is_catalog(names)
 
   claim every entry in result {
     entry.has_right_verdict(names) and entry.has_true_reasons(names)
   }
+
+  claim every entry in result { entry.agrees_with_every_history(names) }
 
   // Every name is listed under its species, none is added, and each species has one entry.
   claim every name in names {
@@ -111,8 +112,11 @@ pub fn build(names: [Name]) -> List<Entry> {
       entry.has_right_verdict(names) and entry.has_true_reasons(names)
     }
 
+    invariant every entry in entries { entry.agrees_with_every_history(names) }
+
     entry = Entry { first: group[0].name, species: priority.settle(group) }
     proof verdict_carries_over(entry, group, names)
+    proof histories_agree(entry, names)
     entries.push(entry)
   }
 
@@ -120,6 +124,8 @@ pub fn build(names: [Name]) -> List<Entry> {
 }
 
 fn group_by_species(names: [Name]) -> List<List<Candidate>> {
+  proved require rules.is_catalog(names)
+
   claim result.sum(group => group.size) == names.size
   claim every group in result { is_group(group, names) }
   claim every name in names {
@@ -140,5 +146,8 @@ fn group_by_species(names: [Name]) -> List<List<Candidate>> {
     prove groups.entry_list().sum(entry => entry.value.size) == candidates.size
   }
 
+  prove names.all_distinct(name => name)
+  prove candidates.all_distinct(each => each.name)
+  prove every _, group in groups { group.all_distinct(each => each.name) }
   groups.values()
 }

@@ -91,6 +91,9 @@ pub fn settle(candidates: [Candidate]) -> Species {
   claim every each in candidates { result.lists(each.name) }
   claim result.name_count() == candidates.size
   claim result.has_true_reasons(candidates)
+  claim if candidates.all_distinct(each => each.name) and result.verdict is :undecided(contenders) {
+    contenders.all_distinct(each => each.name)
+  }
 
   leader = find_leader(candidates)
   doubts =

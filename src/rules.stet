@@ -83,3 +83,19 @@ pub spec fn is_disqualified(name: Name, names: [Name]) -> Bool {
 pub spec fn is_usable(name: Name, names: [Name]) -> Bool {
   name.ruling != :suppressed and every rival in names { is_safe_from(name, rival) }
 }
+
+// The name is usable, and comes before each of the species' others that isn't disqualified.
+pub spec fn is_winner(name: Name, names: [Name]) -> Bool {
+  names.has(name) and is_usable(name, names) and every other in names {
+    if other.species == name.species and other != name {
+      is_disqualified(other, names) or takes_precedence(name, other)
+    }
+  }
+}
+
+// The name isn't disqualified, and none of its species' names is sure to keep it from winning.
+pub spec fn may_win(name: Name, names: [Name]) -> Bool {
+  names.has(name)
+    and not is_disqualified(name, names)
+    and every other in names { not overshadows(other, name, names) }
+}

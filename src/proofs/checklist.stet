@@ -4,6 +4,7 @@ part of checklist
 // The group holds just the names of one species, each with its true standing.
 spec fn is_group(group: [Candidate], names: [Name]) -> Bool {
   group.size > 0
+    and group.all_distinct(each => each.name)
     and (every each in group {
       names.has(each.name)
         and each.name.species == group[0].name.species
@@ -21,6 +22,10 @@ proof fn verdict_carries_over(entry: Entry, group: [Candidate], names: [Name]) {
   require is_group(group, names), entry.first == group[0].name
   require entry.species.verdict.is_true_of(group)
   require entry.species.has_true_reasons(group)
+  require if entry.species.verdict is :undecided(contenders) {
+    contenders.all_distinct(each => each.name)
+  }
+
   claim entry.has_right_verdict(names) and entry.has_true_reasons(names)
 
   prove every each in group {
@@ -57,4 +62,40 @@ proof fn shadow_carries_over(senior: Candidate, name: Name, names: [Name]) {
   }
 
   prove senior.name.current_genus == name.current_genus
+}
+
+proof fn histories_agree(entry: Entry, names: [Name]) {
+  require rules.is_catalog(names), entry.has_right_verdict(names), entry.has_true_reasons(names)
+  claim entry.agrees_with_every_history(names)
+
+  prove every synonym in entry.species.synonyms {
+    not histories.sometimes_wins(synonym.name, names)
+  } by {
+    match synonym.loss {
+      :suppressed | :homonym(_) => histories.disqualified_never_wins(synonym.name, names)
+      :outranked(senior) | :overshadowed(senior) =>
+        histories.overshadowed_never_wins(senior, synonym.name, names)
+    }
+  }
+
+  match entry.species.verdict {
+    :accepted(name) => histories.sure_winner_always_wins(name, names)
+    :undecided(contenders) => {
+      prove every i, each in contenders {
+        histories.sometimes_wins(each.name, names) and not histories.always_wins(each.name, names)
+      } by {
+        histories.contender_sometimes_wins(each.name, names)
+        if each.standing is :doubtful(rival) {
+          histories.doubtful_sometimes_loses(each.name, rival, names)
+        } else {
+          histories.contender_sometimes_loses(
+            each.name,
+            contenders[if i == 0 { 1 } else { 0 }].name,
+            names,
+          )
+        }
+      }
+    }
+    :needs_new_name => {}
+  }
 }
