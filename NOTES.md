@@ -29,6 +29,8 @@
 ## Other rules
 - A suppressed name counts for nothing: it doesn't make a younger homonym unusable.
 - Any other name does, even if it's a junior synonym or is itself a younger homonym.
+- If two homonyms share both genera, the checklist names the one that they were described in, unless
+  the rival is protected. Then it names the one that they sit in now.
 - Identical names that were given to the same species are synonyms, and not homonyms.
 - A name has lost if an identical name of its species comes before it, and could only be disqualified
   by a homonym that would disqualify both. The species is still undecided.

@@ -3,6 +3,7 @@ import random
 import tasks
 import server/scenarios { CommandResult, run_command, start_command }
 import ./model { Taxon, World }
+import ./wording
 
 const example: [u8] = embed "../test/example.csv"
 const example_checklist: [u8] = embed "../test/example.txt"
@@ -98,68 +99,13 @@ test "but it is if the older name has a possible homonym that it doesn't share" 
   expect text.contains("  ? Aus albus Brandt, 1850\n")
 }
 
-// Returns the row whose name is cited in the line. Each row has an author of its own.
-fn cited_row(world: World, line: Str) -> Int {
-  digit = line.cut_text("Author").1?.first_bytes(1) else panic("the line cites a name")
-  row = digit.to_int() else panic("an author is numbered")
-  expect line.contains(world.citation(row))
-  row
-}
-
-fn expect_true_reason(world: World, row: Int, reason: Str) {
-  if reason.starts_with("Suppressed") {
-    expect world.rows[row].ruling == :suppressed
-    return
-  }
-
-  rival = cited_row(world, reason)
-  for history in world.histories() {
-    if reason.starts_with("Homonym") {
-      expect world.displaces(history, rival, row)
-    } else if reason.starts_with("Can't win") {
-      expect world.rows[rival].taxon == world.rows[row].taxon and world.beats(history, rival, row)
-      expect world.is_usable(history, rival) or not world.is_usable(history, row)
-    } else {
-      expect reason.starts_with("Synonym") and world.rows[rival].taxon == world.rows[row].taxon
-      expect world.is_usable(history, rival) and world.beats(history, rival, row)
-    }
-
-    if reason.contains("older") {
-      expect model.is_older(history, rival, row)
-    } else {
-      expect world.rows[rival].ruling == :protected
-    }
-  }
-}
-
-fn expect_section(world: World, taxon: Taxon, lines: [Str]) {
-  var listed = List<Int>()
-  if lines[0].contains("Author") { listed.push(cited_row(world, lines[0])) }
-  for at, line in lines {
-    if line.starts_with("  ? ") or line.starts_with("  = ") { listed.push(cited_row(world, line)) }
-    if line.starts_with("  ? ") { expect world.may_win(cited_row(world, line)) }
-    if line.starts_with("  = ") {
-      expect not world.may_win(cited_row(world, line))
-      expect_true_reason(world, cited_row(world, line), lines[at + 1].trim())
-    }
-  }
-
-  rows = List.filled_by(world.rows.size, i => i)
-  expect listed.sorted() == rows.filter(i => world.rows[i].taxon == taxon)
+test "a name that loses to a protected homonym is told of the genus where both sit now" {
+  text = checklist_of(["1,Aus,albus,Adler,1800,Bus,", "2,Aus,albus,Brandt,1850,Bus,protected"])
+  expect text.contains("That's another species, and both now sit in Bus.")
 }
 
 fn expect_agreement(world: World) {
-  text = checklist_of(world.csv_rows())
-  sections = text.split_text("\n\n").map(section => section.lines())
-  taxa = Taxon.all.filter(taxon => world.rows.any(row => row.taxon == taxon))
-  expect sections.size == taxa.size + 1  // The last is the summary.
-  for taxon in taxa {
-    heading = world.heading(taxon)
-    expect sections.any(lines => lines[0] == heading)
-    for lines in sections {
-      if lines[0] == heading { expect_section(world, taxon, lines) }
-    }
-  }
+  wording.expect_true_of(world, checklist_of(world.csv_rows()))
 }
 
 test "the checklist agrees with every history that the dates allow" (world: World) {

@@ -24,11 +24,25 @@ pub data Row { taxon: Taxon, original: Genus, epithet: Epithet, when: When, ruli
 // `homes` has each taxon's current genus.
 pub data World { rows: List<Row>, homes: [Genus; 3] } where rows.size <= 5
 
-fn Genus.text(self) -> Str {
+pub fn Genus.text(self) -> Str {
   if self == :aus { "Aus" } else { "Bus" }
 }
 
-fn World.home(self, i: Int) -> Genus { @homes[Int(@rows[i].taxon)] }
+pub fn World.home(self, i: Int) -> Genus { @homes[Int(@rows[i].taxon)] }
+
+pub fn World.has_moved(self, i: Int) -> Bool { @rows[i].original != @home(i) }
+
+pub fn World.is_protected(self, i: Int) -> Bool { @rows[i].ruling == :protected }
+
+pub fn World.is_same_species(self, a: Int, b: Int) -> Bool { @rows[a].taxon == @rows[b].taxon }
+
+pub fn World.label(self, i: Int) -> Text { @rows[i].taxon.name }
+
+pub fn World.source(self, _i: Int) -> Text { "a ruling" }
+
+pub fn World.first_name(self, i: Int) -> Text {
+  "{@rows[i].original.text()} {@rows[i].epithet.name}"
+}
 
 pub fn World.csv_rows(self) -> List<Text> {
   List.filled_by(@rows.size, i => {
@@ -64,39 +78,39 @@ pub fn is_older(history: [Int], a: Int, b: Int) -> Bool {
   history.first_where(i => i == a or i == b) == a
 }
 
-pub fn World.beats(self, history: [Int], a: Int, b: Int) -> Bool {
+fn World.beats(self, history: [Int], a: Int, b: Int) -> Bool {
   if @rows[a].ruling == :protected and @rows[b].ruling != :protected { return true }
   if @rows[b].ruling == :protected and @rows[a].ruling != :protected { return false }
   is_older(history, a, b)
 }
 
-pub fn World.displaces(self, history: [Int], a: Int, b: Int) -> Bool {
-  (rival, row) = (@rows[a], @rows[b])
-  if rival.taxon == row.taxon or rival.epithet != row.epithet { return false }
-  if rival.ruling == :suppressed { return false }
-  clash_now = @home(a) == @home(b) and @beats(history, a, b)
-  clashed_then = rival.original == row.original and is_older(history, a, b)
-  clash_now or (clashed_then and row.ruling != :protected)
+fn World.are_rivals(self, a: Int, b: Int) -> Bool {
+  not @is_same_species(a, b)
+    and @rows[a].epithet == @rows[b].epithet
+    and @rows[a].ruling != :suppressed
+}
+
+pub fn World.displaces_now(self, history: [Int], a: Int, b: Int) -> Bool {
+  @are_rivals(a, b) and @home(a) == @home(b) and @beats(history, a, b)
+}
+
+pub fn World.displaced_then(self, history: [Int], a: Int, b: Int) -> Bool {
+  @are_rivals(a, b)
+    and @rows[a].original == @rows[b].original
+    and is_older(history, a, b)
+    and not @is_protected(b)
 }
 
 pub fn World.is_usable(self, history: [Int], i: Int) -> Bool {
-  @rows[i].ruling != :suppressed and not history.any(rival => @displaces(history, rival, i))
+  @rows[i].ruling != :suppressed
+    and not history.any(
+      rival => @displaces_now(history, rival, i) or @displaced_then(history, rival, i)
+    )
 }
 
-// Returns the row of the taxon's accepted name, or none if it needs a new one.
-pub fn World.winner(self, history: [Int], taxon: Taxon) -> Int? {
-  usable = history.filter(i => @rows[i].taxon == taxon and @is_usable(history, i))
-  protected = usable.filter(i => @rows[i].ruling == :protected)
+// Returns the row that's accepted for this row's species, or none if it needs a new name.
+pub fn World.winner(self, history: [Int], row: Int) -> Int? {
+  usable = history.filter(i => @is_same_species(i, row) and @is_usable(history, i))
+  protected = usable.filter(i => @is_protected(i))
   protected.first() else usable.first()
-}
-
-pub fn World.heading(self, taxon: Taxon) -> Text {
-  winners = @histories().map(history => @winner(history, taxon))
-  placeholder = "{@homes[Int(taxon)].text()} sp. [{taxon.name}]"
-  if winners.any(winner => winner != winners[0]) { return "{placeholder}: UNDECIDED" }
-  if winners[0] is some(i) { @citation(i) } else { "{placeholder}: NEEDS A NEW NAME" }
-}
-
-pub fn World.may_win(self, i: Int) -> Bool {
-  @histories().any(history => @winner(history, @rows[i].taxon) == i)
 }

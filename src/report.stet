@@ -107,8 +107,10 @@ fn advantage(winner: Name, loser: Name) -> Text {
   }
 }
 
+// A protected rival wins in the genus where both sit now, wherever they were described.
 fn where_they_clash(rival: Name, name: Name) -> Text {
-  if rival.original_genus == name.original_genus {
+  turns_on_protection = rival.is_protected() and rival.current_genus == name.current_genus
+  if rival.original_genus == name.original_genus and not turns_on_protection {
     "That's another species, and both were described in {name.original_genus}."
   } else {
     "That's another species, and both now sit in {name.current_genus}."
