@@ -104,8 +104,17 @@ test "a name that loses to a protected homonym is told of the genus where both s
   expect text.contains("That's another species, and both now sit in Bus.")
 }
 
+// Returns none if the records are refused.
+fn outcome_of(rows: [Text]) -> Text? {
+  checklist_text(model.header + rows.join("\n")) catch records.Rejected { .. } { return none }
+}
+
 fn expect_agreement(world: World) {
-  wording.expect_true_of(world, checklist_of(world.csv_rows()))
+  rows = List.filled_by(world.rows.size, i => i)
+  outcome = outcome_of(world.csv_rows())
+  expect (outcome is none) == rows.any(i => rows[..i].any(earlier => world.is_repeat(i, earlier)))
+  expect outcome_of(world.csv_rows().reversed()) == outcome
+  if outcome is some(text) { wording.expect_true_of(world, text) }
 }
 
 test "the checklist agrees with every history that the dates allow" (world: World) {
@@ -113,18 +122,21 @@ test "the checklist agrees with every history that the dates allow" (world: Worl
 }
 
 // Generated worlds are often small, and it takes several names for one clash to bear on another.
-test "and so do 2,000 crowded worlds" {
+test "and so do 3,000 crowded worlds" {
   set_time_limit(120s)
   var rng = random.new(1758)
-  for _ in 0..2000 {
+  for _ in 0..3000 {
     var rows = List<model.Row>()
     for _ in 0..5 {
       rows.push(model.Row {
         taxon: Taxon.all[rng.below(3)],
+        has_id: rng.below(8) > 0,
         original: model.Genus.all[rng.below(2)],
         epithet: model.Epithet.all[rng.below(2)],
+        author: rng.below(3),
         when: model.When.all[rng.below(model.When.all.size)],
         ruling: if rng.below(2) == 0 { :no_ruling } else { model.Ruling.all[rng.below(3)] },
+        opinion: if rng.below(2) == 0 { none } else { u8(rng.below(100)) },
       })
     }
 
@@ -138,6 +150,7 @@ test "and so does every pair of identical names" {
     taxon: if i == 0 { :one } else { each(:one, :two) },
     original: if i == 0 { :aus } else { each(:aus, :bus) },
     epithet: :albus,
+    author: if i == 0 { 0 } else { each(0, 1) },
     when: each(:early, :june, :year),
     ruling: each(model.Ruling.all),
   })
@@ -147,5 +160,5 @@ test "and so does every pair of identical names" {
 
 test "the order of the rows makes no difference" (world: World) {
   rows = world.csv_rows()
-  expect checklist_of(rows.reversed()) == checklist_of(rows)
+  expect outcome_of(rows.reversed()) == outcome_of(rows)
 }

@@ -19,7 +19,18 @@ pub table When | written: Str    | cited: Str     | from: Int | to: Int {
   lost         | "unknown"       | "date unknown" | 0         | 9
 }
 
-pub data Row { taxon: Taxon, original: Genus, epithet: Epithet, when: When, ruling: Ruling }
+pub type Author = Int where 0 <= it < 3
+
+pub data Row {
+  taxon: Taxon,
+  has_id: Bool = true,  // Without one it's a species on its own, in the same genus as its taxon.
+  original: Genus,
+  epithet: Epithet,
+  author: Author,
+  when: When,
+  ruling: Ruling,
+  opinion: u8? = none,  // This is the ruling's source, if there's a ruling.
+}
 
 // `homes` has each taxon's current genus.
 pub data World { rows: List<Row>, homes: [Genus; 3] } where rows.size <= 5
@@ -34,28 +45,47 @@ pub fn World.has_moved(self, i: Int) -> Bool { @rows[i].original != @home(i) }
 
 pub fn World.is_protected(self, i: Int) -> Bool { @rows[i].ruling == :protected }
 
-pub fn World.is_same_species(self, a: Int, b: Int) -> Bool { @rows[a].taxon == @rows[b].taxon }
+pub fn World.is_same_species(self, a: Int, b: Int) -> Bool {
+  a == b or (@rows[a].has_id and @rows[b].has_id and @rows[a].taxon == @rows[b].taxon)
+}
 
-pub fn World.label(self, i: Int) -> Text { @rows[i].taxon.name }
+// One of the two rows has to be refused.
+pub fn World.is_repeat(self, a: Int, b: Int) -> Bool {
+  (one, other) = (@rows[a], @rows[b])
+  (one.original, one.epithet, one.author, one.when)
+      == (other.original, other.epithet, other.author, other.when)
+    and (not one.has_id or not other.has_id or one.taxon == other.taxon)
+}
 
-pub fn World.source(self, _i: Int) -> Text { "a ruling" }
+pub fn World.label(self, i: Int) -> Text {
+  if @rows[i].has_id { @rows[i].taxon.name } else { @rows[i].epithet.name }
+}
+
+pub fn World.source(self, i: Int) -> Text {
+  @rows[i].opinion.map(number => "Opinion {number}") else "a ruling"
+}
 
 pub fn World.first_name(self, i: Int) -> Text {
   "{@rows[i].original.text()} {@rows[i].epithet.name}"
 }
 
+pub const header =
+  "species_id,original_genus,epithet,author,date,current_genus,ruling,ruling_source\n"
+
 pub fn World.csv_rows(self) -> List<Text> {
   List.filled_by(@rows.size, i => {
     row = @rows[i]
+    id = if row.has_id { row.taxon.name } else { "" }
     ruling = if row.ruling == :no_ruling { "" } else { row.ruling.name }
-    "{row.taxon.name},{row.original.text()},{row.epithet.name},Author{i},{row.when.written},"
-      + "{@home(i).text()},{ruling}"
+    source = if row.ruling != :no_ruling and row.opinion is not none { @source(i) } else { "" }
+    "{id},{row.original.text()},{row.epithet.name},Author{row.author},{row.when.written},"
+      + "{@home(i).text()},{ruling},{source}"
   })
 }
 
 pub fn World.citation(self, i: Int) -> Text {
   row = @rows[i]
-  plain = "Author{i}, {row.when.cited}"
+  plain = "Author{row.author}, {row.when.cited}"
   authorship = if row.original == @home(i) { plain } else { "({plain})" }
   "{@home(i).text()} {row.epithet.name} {authorship}"
 }
