@@ -31,3 +31,18 @@ grep 'species from' checklist.txt > totals
 echo '452,001 species from 1,000,000 names: 150,001 accepted, 152,000 undecided, 150,000 needing a new name.' |
   diff - totals
 grep -qx 'Aus ef Gray, 1758' checklist.txt
+
+# One species has 100,000 names that may each be a homonym, and they mustn't be compared in pairs.
+awk 'BEGIN {
+  print "species_id,original_genus,epithet,author,date,current_genus,ruling"
+  for (i = 100000; i < 200000; i++) {
+    epithet = ""
+    for (at = 1; at <= 6; at++) epithet = epithet substr("abcdefghij", substr(i, at, 1) + 1, 1)
+    printf "many,Aus,%s,Adler,1850,Aus,\n,Aus,%s,Brandt,1850,Aus,\n", epithet, epithet
+  }
+}' > doubts.csv
+
+timeout 60 "$PROGRAM" doubts.csv > checklist.txt
+grep 'species from' checklist.txt > totals
+echo '100,001 species from 200,000 names: 0 accepted, 100,001 undecided, 0 needing a new name.' |
+  diff - totals
