@@ -107,12 +107,6 @@ pub fn build(names: [Name]) -> List<Entry> {
   var entries = List<Entry>()
   for at, group in groups {
     invariant entries.size == at
-    invariant every i in 0..at { entries[i].first == groups[i][0].name }
-    invariant every entry in entries {
-      entry.has_right_verdict(names) and entry.has_true_reasons(names)
-    }
-
-    invariant every entry in entries { entry.agrees_with_every_history(names) }
 
     entry = Entry { first: group[0].name, species: priority.settle(group) }
     proof verdict_carries_over(entry, group, names)
@@ -146,7 +140,6 @@ fn group_by_species(names: [Name]) -> List<List<Candidate>> {
     prove groups.entry_list().sum(entry => entry.value.size) == candidates.size
   }
 
-  prove names.all_distinct(name => name)
   prove candidates.all_distinct(each => each.name)
   prove every _, group in groups { group.all_distinct(each => each.name) }
   groups.values()

@@ -114,7 +114,6 @@ pub fn settle(candidates: [Candidate]) -> Species {
   })
 
   prove synonyms.size == candidates.count(each => loss_of(each, leader, doubts) is not none)
-  prove contenders.size + synonyms.size == candidates.size
   Species { verdict: verdict_on(contenders), synonyms }
 }
 

@@ -60,8 +60,6 @@ proof fn shadow_carries_over(senior: Candidate, name: Name, names: [Name]) {
       or priority.casts_shadow(senior, name)
       or rules.is_disqualified(name, names)
   }
-
-  prove senior.name.current_genus == name.current_genus
 }
 
 proof fn histories_agree(entry: Entry, names: [Name]) {

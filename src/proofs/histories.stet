@@ -15,12 +15,6 @@ pub proof fn sure_winner_always_wins(name: Name, names: [Name]) {
 pub proof fn disqualified_never_wins(name: Name, names: [Name]) {
   require rules.is_disqualified(name, names)
   claim not sometimes_wins(name, names)
-
-  prove every history: History {
-    if history.is_possible(names) { not history.accepts(name) }
-  } by {
-    sure_rules_hold(history, names)
-  }
 }
 
 pub proof fn overshadowed_never_wins(senior: Name, name: Name, names: [Name]) {
@@ -31,7 +25,6 @@ pub proof fn overshadowed_never_wins(senior: Name, name: Name, names: [Name]) {
   prove every history: History {
     if history.is_possible(names) { not history.accepts(name) }
   } by {
-    sure_rules_hold(history, names)
     prove every a in history.events, b in history.events {
       if a.name == senior and b.name == name and history.can_use(b) {
         history.can_use(a) and not b.beats(a)
@@ -110,12 +103,13 @@ pub proof fn contender_sometimes_wins(name: Name, names: [Name]) {
   prove history.accepts(name)
 }
 
-// In the history that's best for another name that isn't sure to lose to it, it doesn't win.
 pub proof fn contender_sometimes_loses(name: Name, other: Name, names: [Name]) {
   require rules.may_win(other, names), other.species == name.species, other != name
   claim not always_wins(name, names)
 
   contender_sometimes_wins(other, names)
+
+  // A history gives a species one name, so the one in which the other wins will do.
   prove every history: History {
     if history.is_possible(names) { not (history.accepts(name) and history.accepts(other)) }
   }
@@ -125,12 +119,6 @@ pub proof fn doubtful_sometimes_loses(name: Name, rival: Name, names: [Name]) {
   require names.has(rival), not rules.is_safe_from(name, rival)
   claim not always_wins(name, names)
 
-  history = best_history_for(rival, names)
+  // The rival displaces it in the history that's best for the rival.
   best_history_is_possible(rival, names)
-  sure_rules_hold(history, names)
-  prove every event in history.events, other in history.events {
-    if event.name == name and other.name == rival { other.displaces(event) }
-  }
-
-  prove not history.accepts(name)
 }

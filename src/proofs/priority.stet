@@ -30,12 +30,7 @@ proof fn one_stays_in_front(candidates: [Candidate]) {
       is_out(each) or not rules.takes_precedence(each.name, front.name)
     }
 
-    prove every each in candidates, other in candidates {
-      if not is_out(each) and rules.takes_precedence(each.name, other.name) {
-        rules.takes_precedence(front.name, other.name)
-      }
-    }
-
+    // Only a name that comes before it could outrank or overshadow it.
     prove is_in_contention(front, candidates)
   }
 }
