@@ -32,8 +32,8 @@
 - If two homonyms share both genera, the checklist names the one that they were described in, unless
   the rival is protected. Then it names the one that they sit in now.
 - Identical names that were given to the same species are synonyms, and not homonyms.
-- A name has lost if an identical name of its species comes before it, and could only be disqualified
-  by a homonym that would disqualify both. The species is still undecided.
+- A name has lost if an identical name of its species comes before it, and each possible homonym of
+  that one would disqualify both. The checklist says that it "can't win".
 - Two names of the very same day are undecided, like two whose dates overlap.
 - A name can't have two rows, by its original genus, epithet, author and date, unless they have two
   different species_ids. Then the two are homonyms of each other. Dates that mean the same days are

@@ -37,7 +37,8 @@ It prints:
       Fictum sp. [moth]: NEEDS A NEW NAME
 
 Species are in alphabetical order, and their names oldest first. `=` marks a name that lost, and `?`
-one that's still in contention in an `UNDECIDED` species. Every name is cited in the current genus.
+one that's still in contention in an `UNDECIDED` species, since it wins in some order of publication
+that the dates allow. Every name is cited in the current genus.
 
 The exit code is 0 if the checklist was printed, even if some species need attention. It's 1 if the
 records have mistakes, which are listed by line in place of a checklist, 2 if the file can't be read
@@ -63,22 +64,39 @@ identical epithets of different species that were described in one genus, or sit
 [NOTES.md](NOTES.md) has the finer rules.
 
 ## What's proved, and what's only tested
-These are proved for any list of names:
+These are proved of the names that the program goes on to judge, from any records that it takes:
+- No name is there twice, by its original genus, epithet, author and days of publication, unless two
+  different species_ids say that it was given to two species.
+- Two names are of one species exactly when they have the same species_id, which isn't empty.
+- All of a species' names agree on its current genus.
+
+These are proved for any such list:
 - An accepted name is never suppressed. Unless it's protected, it's older than each of its homonyms
   that isn't suppressed.
 - An accepted name is usable, and comes before its species' other names that aren't disqualified:
   first by protection, and then by age.
 - No two species are accepted under the same name.
 - A species is flagged as needing a new name exactly when all of its names are disqualified.
-- A species is undecided only if several of its names are in contention, or the one that is may be a
-  junior homonym. Such a name isn't disqualified, and none of the usable names surely comes before it.
+- Of all the orders of publication that the dates allow, an accepted name wins in every one, a name
+  marked `?` wins in some and not in others, and a name marked `=` wins in none. So a species is
+  undecided exactly when the order matters.
+- A name marked `?` is given a possible homonym unless it's surely usable. That's an identical name
+  of another species, which shares a genus with it, isn't suppressed, overlaps it in date, and would
+  displace it if it came first.
 - Every name is listed under its own species, none is added, and each reason for a loss is true.
 - A name's author and year are in parentheses exactly when its current genus isn't its original one.
 
-The proofs cover the decisions and the authorship. Reading the CSV and its dates, and wording and
-laying out the checklist, are only tested. The tests compare the printed checklist with a model that
-tries every order in which the names could have appeared. They also check that the order of the rows
-makes no difference, and that damaged records cause no crash.
+The proofs begin once a row's cells have been read, and end with the decisions and the authorship.
+They rely on the Unicode library to say when two authors or species_ids are the same. They say
+nothing of a run that panics or runs out of memory. These are only tested:
+- **Reading** the CSV, its cells and its dates, that no row is dropped, and that sound records aren't
+  refused. Drawn rows, typed in different ways, are compared with a plain model, and damaged records
+  cause no crash.
+- **Printing:** the cited year, the wording, the "Accepted:" line, the genus that's named for a clash,
+  the totals and the list for your attention. On drawn records of up to five names, every line is
+  compared with a model that tries every order in which they could have appeared.
+- **Order:** species are alphabetical, names are oldest first, and the order of the rows makes no
+  difference.
 
 A million names take about 8 seconds and 2 GB. Identical names in one genus are compared in pairs, so
 20,000 of them with one date take about 12 seconds.
