@@ -76,6 +76,19 @@ test "a name is the same one however its date is written" {
   expect mistakes_in(header + rows) == ["3: this repeats the name on line 2"]
 }
 
+test "a second row can't escape a ruling by a closer or a vaguer date" {
+  id = each("1", "")
+  date = each("1758-03", "1758-12-31..1760", "unknown")
+  rows = "{id},Aus,bus,Smith,1758,Aus,suppressed\n{id},Aus,bus,Smith,{date},Aus,\n"
+  expect mistakes_in(header + rows)
+    == ["3: this may repeat the name on line 2, since their dates overlap"]
+}
+
+test "but an author can publish a name again later, or give it to two species" {
+  second = each("1,Aus,bus,Smith,1759-01-01,Aus,", "2,Aus,bus,Smith,1758-03,Aus,")
+  expect mistakes_in(header + "1,Aus,bus,Smith,1758,Aus,suppressed\n" + second).is_empty()
+}
+
 test "a missing column is named" {
   expect mistakes_in(header.replace("author,date", "autor"))
     == ["1: the header has no column for author, date"]
