@@ -1,4 +1,6 @@
 // Builds the checklist of all species from their names.
+import time { Date }
+import unicode
 import ./histories
 import ./homonyms { Candidate }
 import ./names { Name }
@@ -93,6 +95,19 @@ pub fn build(names: [Name]) -> List<Entry> {
           name.ruling == :protected or name.published.latest < rival.published.earliest
         }
       }
+    }
+  }
+
+  // No row that could be the accepted name's own says that it's suppressed, unless the curator has
+  // labeled the two as different species.
+  claim every entry in result, other in names, day: Date {
+    if entry.species.verdict is :accepted(name)
+        and other.ruling == :suppressed
+        and (other.original_genus, other.epithet) == (name.original_genus, name.epithet)
+        and unicode.name_key(other.author) == unicode.name_key(name.author)
+        and other.published.allows(day)
+        and name.published.allows(day) {
+      other.species != name.species and other.species_id != "" and name.species_id != ""
     }
   }
 

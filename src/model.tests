@@ -52,8 +52,8 @@ pub fn World.is_same_species(self, a: Int, b: Int) -> Bool {
 // One of the two rows has to be refused.
 pub fn World.is_repeat(self, a: Int, b: Int) -> Bool {
   (one, other) = (@rows[a], @rows[b])
-  (one.original, one.epithet, one.author, one.when)
-      == (other.original, other.epithet, other.author, other.when)
+  (one.original, one.epithet, one.author) == (other.original, other.epithet, other.author)
+    and max(one.when.from, other.when.from) <= min(one.when.to, other.when.to)
     and (not one.has_id or not other.has_id or one.taxon == other.taxon)
 }
 

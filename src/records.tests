@@ -147,9 +147,13 @@ table Writer | plain: Str      | odd: Str {
   muller     | "Müller"        | "mu\u{308}ller"
 }
 
-table When | plain: Str | odd: Str {
-  year     | "1758"     | "1758-01..1758-12-31"
-  lost     | "unknown"  | "UNKNOWN"
+// `days` has a letter for each stretch of time that the date covers.
+table When  | plain: Str            | odd: Str                 | cited: Str     | days: Str {
+  year      | "1758"                | "1758-01..1758-12-31"    | "1758"         | "abc"
+  march     | "1758-03"             | "1758-03-01..1758-03"    | "1758"         | "b"
+  winter    | "1758-12-31..1759-02" | "1758-12-31..1759-02-28" | "1758-1759"    | "cd"
+  next_year | "1759"                | "1759..1759"             | "1759"         | "de"
+  lost      | "unknown"             | "UNKNOWN"                | "date unknown" | "abcde"
 }
 
 table Decision | plain: Str            | odd: Str                | source: Str {
@@ -174,7 +178,9 @@ fn Row.typed(self) -> Text {
 fn Row.shares_label(self, other: Row) -> Bool { @label != :blank and @label == other.label }
 
 fn Row.repeats(self, other: Row) -> Bool {
-  @naming == other.naming and (@label == :blank or other.label == :blank or @label == other.label)
+  Naming { ..@naming, when: other.naming.when } == other.naming
+    and @naming.when.days.bytes.any(day => other.naming.when.days.has(day))
+    and (@label == :blank or other.label == :blank or @label == other.label)
 }
 
 // Compares each row with all of those above it. The header is line 1.
@@ -188,7 +194,13 @@ fn expected_mistakes(rows: [Row]) -> List<Text> {
           + " in {rows[first].home.plain}"
       )
     } else if kept.first_where(earlier => row.repeats(rows[earlier])) is some(earlier) {
-      mistakes.push("{at + 2}: this repeats the name on line {earlier + 2}")
+      mistakes.push(
+        if row.naming.when == rows[earlier].naming.when {
+          "{at + 2}: this repeats the name on line {earlier + 2}"
+        } else {
+          "{at + 2}: this may repeat the name on line {earlier + 2}, since their dates overlap"
+        }
+      )
     } else {
       kept.push(at)
     }
@@ -211,7 +223,7 @@ fn expect_read_as_meant(rows: [Row]) {
     expect found.original_genus == row.naming.genus.plain
     expect found.epithet == row.naming.epithet.plain
     expect unicode.name_key(found.author) == unicode.name_key(row.naming.writer.plain)
-    expect found.published.year() == if row.naming.when == :year { "1758" } else { "date unknown" }
+    expect found.published.year() == row.naming.when.cited
     expect found.current_genus == row.home.plain
     expect found.is_suppressed() == (row.decision == :suppressed)
     expect found.is_protected() == (row.decision == :protected)
@@ -236,7 +248,7 @@ test "and so are 3,000 short lists of names that are nearly alike" {
         genus: if rng.below(4) > 0 { :aus } else { :bus },
         epithet: if rng.below(4) > 0 { :albus } else { :alba },
         writer: if rng.below(4) > 0 { :muller } else { :smith },
-        when: if rng.below(4) > 0 { :year } else { :lost },
+        when: if rng.below(2) > 0 { :year } else { When.all[rng.below(When.all.size)] },
       },
       home: if rng.below(6) > 0 { :aus } else { :bus },
       decision: Decision.all[rng.below(3)],

@@ -10,13 +10,13 @@ pub spec fn share_label(a: Name, b: Name) -> Bool {
     and unicode.name_key(a.species_id) == unicode.name_key(b.species_id)
 }
 
-// These are two rows for one name, and no species_ids say that it was given to two species.
+// These may be two rows for one name, and no species_ids say that it was given to two species.
 pub spec fn is_repeat(a: Name, b: Name) -> Bool {
   a.original_genus == b.original_genus
     and a.epithet == b.epithet
     and unicode.name_key(a.author) == unicode.name_key(b.author)
-    and a.published.earliest == b.published.earliest
-    and a.published.latest == b.published.latest
+    and not is_older(a, b)
+    and not is_older(b, a)
     and (a.species_id == "" or b.species_id == "" or share_label(a, b))
 }
 
