@@ -11,8 +11,8 @@
 - **Are albus and alba identical?** No. Epithets are compared letter by letter, and an ending isn't
   changed to agree with a new genus.
 - **Are two rows one name if their dates only overlap,** like Aus bus Smith, 1758 and Aus bus Smith,
-  1758-03? No, since an author can publish a name twice. So a ruling in one row doesn't reach the
-  other, which may be accepted with the same citation. Refusing such rows would be the safer rule.
+  1758-03? They may be, so they're refused, or one could escape the other's ruling. If the author
+  really published the name twice, the dates have to be close enough to show it.
 
 ## Rules that must always hold
 1. A disqualified name is never accepted, whether it's suppressed or a younger homonym.
@@ -35,6 +35,5 @@
 - A name has lost if an identical name of its species comes before it, and each possible homonym of
   that one would disqualify both. The checklist says that it "can't win".
 - Two names of the very same day are undecided, like two whose dates overlap.
-- A name can't have two rows, by its original genus, epithet, author and date, unless they have two
-  different species_ids. Then the two are homonyms of each other. Dates that mean the same days are
-  the same date, however they're written.
+- Two rows with the same original genus, epithet and author can't have dates that overlap, unless
+  they have two different species_ids. Then the two are homonyms of each other.

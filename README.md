@@ -65,8 +65,8 @@ identical epithets of different species that were described in one genus, or sit
 
 ## What's proved, and what's only tested
 These are proved of the names that the program goes on to judge, from any records that it takes:
-- No name is there twice, by its original genus, epithet, author and days of publication, unless two
-  different species_ids say that it was given to two species.
+- No two names have the same original genus, epithet and author, and dates that overlap, unless two
+  different species_ids say that the name was given to two species.
 - Two names are of one species exactly when they have the same species_id, which isn't empty.
 - All of a species' names agree on its current genus.
 

@@ -43,6 +43,14 @@ pub fn Published.is_surely_before(self, other: Published) -> Bool {
   @latest < other.earliest
 }
 
+pub fn Published.overlaps(self, other: Published) -> Bool {
+  @earliest <= other.latest and other.earliest <= @latest
+}
+
+pub fn Published.has_same_days(self, other: Published) -> Bool {
+  @earliest == other.earliest and @latest == other.latest
+}
+
 // The year as it's cited after an author.
 pub fn Published.year(self) -> Text {
   if @written == unknown { return "date unknown" }

@@ -1,7 +1,7 @@
 // Collects names one row at a time. It gives each its species, and refuses any that contradicts an
 // earlier row.
-import time { Date }
 import unicode
+import ./dates { Published }
 import ./names { Name }
 import ./rules
 
@@ -23,18 +23,16 @@ pub type Register {
   claim every name in @names { is_mentioned(name, @mentions_by_name) }
 
 type FirstRow { line: Int, species: Int, current_genus: Text }
-type Mention { line: Int, species: Int? }
+type Mention { line: Int, species: Int?, published: Published }
 
-// What makes two rows the same name. A date counts by the days that it means, however it's written.
-data Identity { genus: Text, epithet: Text, author: Text, earliest: Date, latest: Date }
+// Two rows that agree on these may be the same name, unless their dates set them apart.
+data Identity { genus: Text, epithet: Text, author: Text }
 
 fn identity_of(name: Name) -> Identity {
   Identity {
     genus: name.original_genus,
     epithet: name.epithet,
     author: unicode.name_key(name.author),
-    earliest: name.published.earliest,
-    latest: name.published.latest,
   }
 }
 
@@ -75,7 +73,8 @@ pub fn Register.add(edit self, take name: Name, line: Int) {
 
   prove if before.get(identity_of(name)) is some(mentions) {
     every mention in mentions {
-      mention.species is some(number) and number != name.species and name.species_id != ""
+      not mention.published.overlaps(name.published)
+        or (mention.species is some(number) and number != name.species and name.species_id != "")
     }
   }
 
@@ -95,15 +94,24 @@ fn refuse_other_genus(name: Name, first: FirstRow) {
 // A second row for a name could get it accepted despite a ruling in the first. An author may have
 // given one name to two species at once, but then two species_ids have to say so.
 fn refuse_repeat(edit mentions_by_name: Map<Identity, List<Mention>>, name: Name, line: Int) {
-  mention = Mention { line, species: if name.species_id.is_empty() { none } else { name.species } }
+  species: Int? = if name.species_id.is_empty() { none } else { name.species }
   edit mentions = mentions_by_name.get_or_insert(identity_of(name), [])
   for earlier in mentions {
-    if earlier.species is none or mention.species is none or earlier.species == mention.species {
-      fail BadRow { message: "this repeats the name on line {earlier.line}" }
+    may_be_one_species = earlier.species is none or species is none or earlier.species == species
+    if may_be_one_species and earlier.published.overlaps(name.published) {
+      fail BadRow { message: repeat_message(earlier, name.published) }
     }
   }
 
-  mentions.push(mention)
+  mentions.push(Mention { line, species, published: name.published })
+}
+
+fn repeat_message(earlier: Mention, published: Published) -> Text {
+  if earlier.published.has_same_days(published) {
+    "this repeats the name on line {earlier.line}"
+  } else {
+    "this may repeat the name on line {earlier.line}, since their dates overlap"
+  }
 }
 
 pub fn Register.into_names(take self) -> List<Name> {

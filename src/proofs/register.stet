@@ -24,6 +24,11 @@ spec fn is_mentioned(name: Name, mentions_by_name: Map<Identity, List<Mention>>)
   identity_of(name) returns _
     and mentions_by_name.get(identity_of(name)) is some(mentions)
     and any mention in mentions {
-      if name.species_id == "" { mention.species is none } else { mention.species == name.species }
+      mention.published == name.published
+        and if name.species_id == "" {
+          mention.species is none
+        } else {
+          mention.species == name.species
+        }
     }
 }
