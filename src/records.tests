@@ -31,6 +31,20 @@ test "rows with one species_id are one species, and a row with none stands alone
   expect parse(header + rows.join("\n")).map(each => each.species) == [0, 1, 0, 3, 4]
 }
 
+test "an invisible character doesn't split a species, or join two" {
+  split = parse(header + "lion,Aus,bus,Smith,1758,Aus,\nlion\u{200b},Aus,cus,Smith,1829,Aus,\n")
+  expect split[0].species == split[1].species
+
+  joined = parse(header + "\u{feff},Aus,bus,Smith,1758,Aus,\n\u{feff},Aus,cus,Smith,1829,Aus,\n")
+  expect joined[0].species != joined[1].species
+}
+
+test "nor does it hide a repeated name, or an author's parentheses" {
+  rows = "1,Aus,bus,Linnaeus,1758,Aus,suppressed\n1,Aus,bus,Lin\u{ad}naeus,1758,Aus,\n"
+  expect mistakes_in(header + rows) == ["3: this repeats the name on line 2"]
+  expect mistakes_in(header + ",Aus,bus,\u{200b}(Smith),1758,Aus,\n").size == 1
+}
+
 test "every bad row is reported, with its line" {
   rows = [
     ",Aus (Bus),cus,Smith,1758,Aus,",
