@@ -1,6 +1,7 @@
 // These tests run the real main on a simulated machine.
 import random
 import tasks
+import unicode
 import server/scenarios { CommandResult, run_command, start_command }
 import ./model { Taxon, World }
 import ./wording
@@ -69,6 +70,29 @@ test "damaged records are read or refused, with no panic or hang" (position: u16
   _ = tasks.isolated(limits: tasks.Limits { cpu: :total(1s), memory: 1 << 28 }, () => {
     checklist_text(input.utf8_lossy()) catch records.Rejected { .. } { "" }
   })
+}
+
+// Unicode lists the characters that aren't shown. Those that turn text around are refused instead.
+fn invisible_chars() -> List<Char> {
+  ranges = unicode.property_ranges("Default_Ignorable_Code_Point") else panic("Unicode has it")
+  var found = List<Char>()
+  for at in 0..ranges.size by 2 {
+    for code in ranges[at]..=min(ranges[at + 1], ranges[at] + 15) {
+      found.push(Char.of(u32(code)) else panic("it's a character"))
+    }
+  }
+
+  found.filter(c => not c.is_unsafe_to_print())
+}
+
+test "records that look the same give the same checklist" {
+  set_time_limit(120s)
+  records = text_of(example) + ",,,,,,,\n"
+  invisible = invisible_chars()
+  for at in 0..records.size {
+    typed = "{records[..at]}{invisible[at % invisible.size]}{records[at..]}"
+    expect checklist_text(typed) == text_of(example_checklist)
+  }
 }
 
 fn checklist_of(rows: [Text]) -> Text { checklist_text(header + rows.join("\n")) }
