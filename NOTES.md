@@ -27,6 +27,8 @@
    reason beside it.
 
 ## Other rules
+- Characters that can't be seen, such as a zero-width space or a soft hyphen, are dropped from cells
+  and headings. A cell with a control character, or a mark that turns text around, is refused.
 - A suppressed name counts for nothing: it doesn't make a younger homonym unusable.
 - Any other name does, even if it's a junior synonym or is itself a younger homonym.
 - If two homonyms share both genera, the checklist names the one that they were described in, unless

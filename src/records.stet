@@ -23,7 +23,7 @@ pub fn parse(text: Str) -> List<Name> {
   {
     var reader = open(text)
     while reader.next() {
-      if reader.row.all(cell => unicode.trim(cell).is_empty()) { continue }
+      if reader.row.all(cell => tidy(cell).is_empty()) { continue }
       known.add(read_name(reader), reader.line) catch BadRow { message } {
         mistakes.push(Mistake { line: reader.line, message })
       }
@@ -39,7 +39,7 @@ pub fn parse(text: Str) -> List<Name> {
 
 fn open(text: Str) -> csv.Reader {
   var reader = csv.named_reader(text, ',')
-  reader.rename_columns(heading => unicode.words(heading).join("_").lower_ascii())
+  reader.rename_columns(heading => tidy(heading).replace(" ", "_").lower_ascii())
   missing = required_columns.filter(column => not reader.names.has(column))
   if not missing.is_empty() {
     message = "the header has no column for {missing.join(", ")}"
@@ -63,10 +63,22 @@ fn read_name(reader: csv.Reader) -> Name {
   }
 }
 
-// Returns the cell with its whitespace tidied, so that it's safe to print on one line.
+// Returns the text as it looks, with single spaces. What the curator can't see mustn't decide
+// anything. A mark that turns text around does change its look, so that's left for `cell` to
+// refuse.
+fn tidy(typed: Str) -> Text {
+  var visible = ""
+  for c in typed.chars {
+    if not unicode.is_default_ignorable(c) or c.is_unsafe_to_print() { visible.push_char(c) }
+  }
+
+  unicode.words(visible).join(" ")
+}
+
+// Returns the cell tidied, so that it's safe to print on one line.
 fn cell(reader: csv.Reader, column: Str) -> Text {
   typed = reader.get(column) else panic("the header was checked for this column")
-  text = unicode.words(typed).join(" ")
+  text = tidy(typed)
   if text.chars.any(c => c.is_unsafe_to_print()) {
     fail BadRow { message: "{column} has a control character in it" }
   }

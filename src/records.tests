@@ -55,6 +55,7 @@ test "every bad row is reported, with its line" {
     ",Aus,bus,Smith,1758-02-30,Aus,",
     ",Aus,bus,Smith,1758,,",
     ",Aus,bus,Smith\u{1b}[2J,1758,Aus,",
+    "\u{202e}12,Aus,cus,Smith,1758,Aus,",
   ]
 
   expect mistakes_in(header + rows.join("\n")) == [
@@ -65,6 +66,7 @@ test "every bad row is reported, with its line" {
     `7: date is "1758-02-30", but should be like 1758, 1758-03, 1758-03-21, 1830..1835 or unknown`,
     `8: current_genus is empty, but should be one word of the letters a to z`,
     `9: author has a control character in it`,
+    `10: species_id has a control character in it`,
   ]
 }
 
