@@ -70,6 +70,11 @@ test "every bad row is reported, with its line" {
   ]
 }
 
+test "an author can't bring a year, or wide parentheses" {
+  author = each("Smith, 1758", "Smith (1758)", "（Smith）")
+  expect mistakes_in(header + ",Aus,bus,\"{author}\",1758,Aus,").size == 1
+}
+
 test "an epithet can't be empty, or end in a hyphen" {
   expect mistakes_in(header + ",Aus,{each("", "-", "bus-", "bus cus")},Smith,1758,Aus,").size == 1
 }
