@@ -97,6 +97,20 @@ test "records that look the same give the same checklist" {
 
 fn checklist_of(rows: [Text]) -> Text { checklist_text(header + rows.join("\n")) }
 
+// The cell is built from the parts of a whole citation, as it might be copied from a catalog.
+test "a citation has just the date's year, and parentheses around it only if the species moved" {
+  author = each("Smith", "d'Orbigny & Müller", "Smith (J. E.)", "[Denis]", "Smith 3rd")
+  year = each("", ", 1801", " 1801a", " (1801)", "1801", ", [1801]: 12", "，１８０１")
+  (left, right) = each(("", ""), ("(", ")"), ("（", "）"), ("﹙", "﹚"))
+  home = each("Aus", "Bus")
+  outcome = outcome_of([",Aus,bus,\"{left}{author}{year}{right}\",1758,{home},,"])
+  expect (outcome is none) == (year != "" or left != "")
+  if outcome is some(text) {
+    expect text.lines()[0]
+      == if home == "Aus" { "Aus bus {author}, 1758" } else { "Bus bus ({author}, 1758)" }
+  }
+}
+
 test "a name isn't in contention if it could only win by an event that would disqualify it" {
   text = checklist_of([
     "1,Aus,albus,Adler,1800,Aus,",
