@@ -53,7 +53,7 @@ are ignored. Capitals matter only in how an author, a label or a source is print
 | `species_id` | Any label. Rows with the same one are judged to be the same species. If it's empty, the name is a species on its own. |
 | `original_genus` | The genus that the name was described in, in the letters a to z. |
 | `epithet` | Such as `leo` or `c-album`, with no accents. |
-| `author` | With no year, and no parentheses around it. |
+| `author` | With no year (four digits in a row), and no parentheses around it. |
 | `date` | `1758`, `1758-03`, `1758-03-21`, a range such as `1830..1835-06`, or `unknown`. |
 | `current_genus` | The genus that the species sits in now. All of its rows have to agree. |
 | `ruling` | `suppressed`, `protected` or empty. |

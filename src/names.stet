@@ -1,9 +1,17 @@
 // A published name, and how it's cited.
+import unicode
 import ./dates { Published }
 import ./rules
 
-// An author who came with parentheses would make an unmoved species look moved.
-pub type Author = Text where it.size > 0 and it[0] != '('
+// An author who came with parentheses would make an unmoved species look moved, and one who came
+// with a year would be cited with two.
+pub type Author = Text where it.size > 0 and it[0] != '(' and is_bare(it)
+
+fn is_bare(author: Str) -> Bool {
+  narrow = unicode.nfkc(author)  // This turns wide parentheses and digits into ASCII ones.
+  has_year = narrow.bytes.split_where(b => not b.is_digit()).any(digits => digits.size >= 4)
+  not narrow.starts_with("(") and not has_year
+}
 
 pub type Ruling = suppressed | protected
 

@@ -111,7 +111,8 @@ fn read_epithet(reader: csv.Reader) -> Text {
 
 fn read_author(reader: csv.Reader) -> Author {
   text = cell(reader, "author")
-  Author.of(text) else fail refusal("author", text, "a name with no parentheses around it")
+  Author.of(text)
+    else fail refusal("author", text, "a name with no year, and no parentheses around it")
 }
 
 fn read_date(reader: csv.Reader) -> dates.Published {

@@ -61,8 +61,8 @@ test "every bad row is reported, with its line" {
   expect mistakes_in(header + rows.join("\n")) == [
     `2: original_genus is "Aus (Bus)", but should be one word of the letters a to z`,
     `3: epithet is "mülleri", but should be one word of the letters a to z, such as leo or c-album`,
-    `4: author is "(Smith)", but should be a name with no parentheses around it`,
-    `5: author is empty, but should be a name with no parentheses around it`,
+    `4: author is "(Smith)", but should be a name with no year, and no parentheses around it`,
+    `5: author is empty, but should be a name with no year, and no parentheses around it`,
     `7: date is "1758-02-30", but should be like 1758, 1758-03, 1758-03-21, 1830..1835 or unknown`,
     `8: current_genus is empty, but should be one word of the letters a to z`,
     `9: author has a control character in it`,

@@ -23,7 +23,7 @@ BEGIN {
 
   # One species has 98,000 names, and one name was given to 2,000 species in the same year.
   for (i = 0; i < 98000; i++) printf "many,Aus,e%s,Gray,%d,Aus,\n", word(i), i == 5 ? 1758 : 1900
-  for (i = 0; i < 2000; i++) printf ",Bus,idem,Author %d,1850,Bus,\n", i
+  for (i = 0; i < 2000; i++) printf ",Bus,idem,Author %s,1850,Bus,\n", word(i)
 }' > names.csv
 
 "$PROGRAM" names.csv > checklist.txt
