@@ -116,6 +116,11 @@ test "a missing column is named" {
   expect mistakes_in("").size == 1
 }
 
+test "columns that aren't used may share a heading" {
+  rows = "Remarks,Remarks,{header}seen,lost,,Aus,bus,Smith,1758,Aus,\n"
+  expect mistakes_in(rows) == []
+}
+
 test "broken CSV is reported after the mistakes before it" {
   mistakes = mistakes_in(header + ",Aus,bus,,1758,Aus,\n,Aus,bus\n")
   expect mistakes.size == 2
