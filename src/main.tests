@@ -95,6 +95,26 @@ test "records that look the same give the same checklist" {
   }
 }
 
+table Extra  | heading: Str {
+  remarks    | "Remarks"
+  lower_case | "remarks"
+  untitled   | ""
+  near_miss  | "ruling date"
+}
+
+// Each extra column is put in at a drawn place, with a cell that would matter if it were read.
+test "other columns make no difference" (extras: List<(Extra, u8)>) {
+  var rows = text_of(example).lines().map(line => line.split(',').list())
+  for (extra, place) in extras {
+    at = Int(place) % (rows[0].size + 1)
+    for i, edit row in rows {
+      row.insert(at, if i == 0 { extra.heading } else { "suppressed" })
+    }
+  }
+
+  expect checklist_text(rows.map(row => row.join(",")).join("\n")) == text_of(example_checklist)
+}
+
 fn checklist_of(rows: [Text]) -> Text { checklist_text(header + rows.join("\n")) }
 
 // The cell is built from the parts of a whole citation, as it might be copied from a catalog.

@@ -121,6 +121,12 @@ test "columns that aren't used may share a heading" {
   expect mistakes_in(rows) == []
 }
 
+test "but one that's used can't be there twice" {
+  column = each(with_source.trim().split(',').list())
+  again = each(column, column.upper_ascii().replace("_", " "))
+  expect mistakes_in("{again},{with_source}") == ["1: two columns have the same name"]
+}
+
 test "broken CSV is reported after the mistakes before it" {
   mistakes = mistakes_in(header + ",Aus,bus,,1758,Aus,\n,Aus,bus\n")
   expect mistakes.size == 2
