@@ -16,16 +16,21 @@ const required_columns: List<Text> = [
   "species_id", "original_genus", "epithet", "author", "date", "current_genus", "ruling",
 ]
 
+const source_column = "ruling_source"
+
+// This keeps the headings itself, since `csv.named_reader` won't let unused columns share one.
+type Sheet { reader: csv.Reader, headings: List<Text> }
+
 pub fn parse(text: Str) -> List<Name> {
   claim if succeeds { rules.is_catalog(result) }
 
   var known = Register(), mistakes = List<Mistake>()
   {
-    var reader = open(text)
-    while reader.next() {
-      if reader.row.all(cell => tidy(cell).is_empty()) { continue }
-      known.add(read_name(reader), reader.line) catch BadRow { message } {
-        mistakes.push(Mistake { line: reader.line, message })
+    var sheet = open(text)
+    while sheet.next() {
+      line = sheet.reader.line
+      known.add(read_name(sheet), line) catch BadRow { message } {
+        mistakes.push(Mistake { line, message })
       }
     }
   } catch csv.ParseError { line, kind } {
@@ -37,29 +42,53 @@ pub fn parse(text: Str) -> List<Name> {
   known.into_names()
 }
 
-fn open(text: Str) -> csv.Reader {
-  var reader = csv.named_reader(text, ',')
-  reader.rename_columns(heading => tidy(heading).replace(" ", "_").lower_ascii())
-  missing = required_columns.filter(column => not reader.names.has(column))
+fn open(text: Str) -> Sheet {
+  var reader = csv.reader(text, ',')
+  headings: List<Text> = if reader.next() {
+    reader.row.map(heading => tidy(heading).replace(" ", "_").lower_ascii())
+  } else {
+    []
+  }
+
+  for column in required_columns + [source_column] {
+    if headings.count(heading => heading == column) > 1 {
+      fail csv.ParseError { line: reader.line, kind: :duplicate_column }
+    }
+  }
+
+  missing = required_columns.filter(column => not headings.has(column))
   if not missing.is_empty() {
     message = "the header has no column for {missing.join(", ")}"
     fail Rejected { mistakes: [Mistake { line: reader.line, message }] }
   }
 
-  reader
+  Sheet { reader, headings }
 }
 
-fn read_name(reader: csv.Reader) -> Name {
+// Moves to the next row that isn't empty, or returns false if there's none.
+fn Sheet.next(edit self) -> Bool {
+  while @reader.next() {
+    if @reader.row.size != @headings.size {
+      fail csv.ParseError { line: @reader.line, kind: :wrong_cell_count }
+    }
+
+    if @reader.row.any(cell => not tidy(cell).is_empty()) { return true }
+  }
+
+  false
+}
+
+fn read_name(sheet: Sheet) -> Name {
   Name {
     species: 0,  // The register numbers it.
-    species_id: cell(reader, "species_id"),
-    original_genus: read_genus(reader, "original_genus"),
-    epithet: read_epithet(reader),
-    author: read_author(reader),
-    published: read_date(reader),
-    current_genus: read_genus(reader, "current_genus"),
-    ruling: read_ruling(reader),
-    ruling_source: read_ruling_source(reader),
+    species_id: cell(sheet, "species_id"),
+    original_genus: read_genus(sheet, "original_genus"),
+    epithet: read_epithet(sheet),
+    author: read_author(sheet),
+    published: read_date(sheet),
+    current_genus: read_genus(sheet, "current_genus"),
+    ruling: read_ruling(sheet),
+    ruling_source: read_ruling_source(sheet),
   }
 }
 
@@ -76,9 +105,9 @@ fn tidy(typed: Str) -> Text {
 }
 
 // Returns the cell tidied, so that it's safe to print on one line.
-fn cell(reader: csv.Reader, column: Str) -> Text {
-  typed = reader.get(column) else panic("the header was checked for this column")
-  text = tidy(typed)
+fn cell(sheet: Sheet, column: Str) -> Text {
+  at = sheet.headings.find(column) else panic("the header was checked for this column")
+  text = tidy(sheet.reader.row[at])
   if text.chars.any(c => c.is_unsafe_to_print()) {
     fail BadRow { message: "{column} has a control character in it" }
   }
@@ -94,14 +123,14 @@ fn refusal(column: Str, text: Str, expected: Str) -> BadRow {
 // Scientific names are held to one spelling, or a homonym could hide behind a capital or an accent.
 fn is_latin_word(text: Str) -> Bool { not text.is_empty() and text.bytes.all(b => b.is_letter()) }
 
-fn read_genus(reader: csv.Reader, column: Str) -> Text {
-  text = cell(reader, column)
+fn read_genus(sheet: Sheet, column: Str) -> Text {
+  text = cell(sheet, column)
   if not is_latin_word(text) { fail refusal(column, text, "one word of the letters a to z") }
   text[..1].upper_ascii() + text[1..].lower_ascii()
 }
 
-fn read_epithet(reader: csv.Reader) -> Text {
-  text = cell(reader, "epithet")
+fn read_epithet(sheet: Sheet) -> Text {
+  text = cell(sheet, "epithet")
   if not text.split('-').all(word => is_latin_word(word)) {
     fail refusal("epithet", text, "one word of the letters a to z, such as leo or c-album")
   }
@@ -109,26 +138,26 @@ fn read_epithet(reader: csv.Reader) -> Text {
   text.lower_ascii()
 }
 
-fn read_author(reader: csv.Reader) -> Author {
-  text = cell(reader, "author")
+fn read_author(sheet: Sheet) -> Author {
+  text = cell(sheet, "author")
   Author.of(text)
     else fail refusal("author", text, "a name with no year, and no parentheses around it")
 }
 
-fn read_date(reader: csv.Reader) -> dates.Published {
-  text = cell(reader, "date")
+fn read_date(sheet: Sheet) -> dates.Published {
+  text = cell(sheet, "date")
   dates.parse(text)
     else fail refusal("date", text, "like 1758, 1758-03, 1758-03-21, 1830..1835 or unknown")
 }
 
-fn read_ruling(reader: csv.Reader) -> Ruling? {
-  text = cell(reader, "ruling")
-  if text.is_empty() and read_ruling_source(reader).is_empty() { return none }
+fn read_ruling(sheet: Sheet) -> Ruling? {
+  text = cell(sheet, "ruling")
+  if text.is_empty() and read_ruling_source(sheet).is_empty() { return none }
   ruling = Ruling.from_name(text.lower_ascii())
     else fail refusal("ruling", text, "suppressed or protected, if there's a ruling on this name")
   ruling
 }
 
-fn read_ruling_source(reader: csv.Reader) -> Text {
-  if reader.names.has("ruling_source") { cell(reader, "ruling_source") } else { "" }
+fn read_ruling_source(sheet: Sheet) -> Text {
+  if sheet.headings.has(source_column) { cell(sheet, source_column) } else { "" }
 }
