@@ -162,6 +162,14 @@ test "a name that loses to a protected homonym is told of the genus where both s
   expect text.contains("That's another species, and both now sit in Bus.")
 }
 
+test "species are alphabetical whatever the capitals of their labels, and so are those flagged" {
+  labels: List<Text> = [each("ant", "Ant"), each("moth", "MOTH"), each("wasp", "Wasp")]
+  text = checklist_of(labels.reversed().map(label => "{label},Aus,bus,Smith,1758,Aus,suppressed"))
+  headings = labels.map(label => "Aus sp. [{label}]: NEEDS A NEW NAME")
+  expect text.lines().filter(line => line.contains(" sp. ")).map(line => "{line.trim()}")
+    == headings + headings
+}
+
 // Returns none if the records are refused.
 fn outcome_of(rows: [Text]) -> Text? {
   checklist_text(model.header + rows.join("\n")) catch records.Rejected { .. } { return none }
