@@ -1,4 +1,5 @@
 // Lays the checklist out as text.
+import unicode
 import ./checklist { Entry }
 import ./homonyms { Candidate }
 import ./names { Name }
@@ -6,10 +7,16 @@ import ./priority { Loss }
 
 // The species are in alphabetical order. Those that aren't settled are listed again at the end.
 pub fn render(entries: [Entry]) -> Text {
-  var sections = entries.map(entry => section(entry))
-  sections.sort()
+  var sections = alphabetical(entries.map(entry => section(entry)))
   sections.push(summary(entries))
   sections.join("\n")
+}
+
+// Sorts passages by their first lines, whatever their capitals.
+fn alphabetical(passages: [Text]) -> List<Text> {
+  var keyed = passages.map(passage => (unicode.name_key(passage.cut('\n').0), passage))
+  keyed.sort()
+  keyed.map(((_, passage)) => passage)
 }
 
 fn section(entry: Entry) -> Text {
@@ -125,11 +132,10 @@ fn summary(entries: [Entry]) -> Text {
   totals = "{entries.size.with_commas()} species from {names}: {accepted} accepted,"
     + " {undecided} undecided, {nameless} needing a new name.\n"
 
-  var unsettled = entries.filter_map(entry => {
+  unsettled = entries.filter_map(entry => {
     if entry.species.verdict is :accepted(_) { none } else { some("  {heading(entry)}\n") }
   })
 
   if unsettled.is_empty() { return totals }
-  unsettled.sort()
-  "{totals}For your attention:\n{unsettled.join("")}"
+  "{totals}For your attention:\n{alphabetical(unsettled).join("")}"
 }
