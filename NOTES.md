@@ -5,14 +5,26 @@
   zoologists do: the names were described in one genus, even if they've since moved apart, or they
   sit in one genus now. A name that has left a genus doesn't clash with one that only moved into it.
 - **What happens to the older homonym of a protected name?** If both sit in one genus now, it's
-  unusable, or two species would share a name. If they sit in different genera, it keeps its name.
+  unusable, even if the protected name lost to another in its own species. If they sit in different
+  genera, it keeps its name.
 - **What if two protected names compete,** for one species or for one name in a genus? Age decides
   between them, and the checklist says so.
 - **Are albus and alba identical?** No. Epithets are compared letter by letter, and an ending isn't
-  changed to agree with a new genus.
+  changed to agree with a new genus. A hyphen counts too, so novae-hollandiae and novaehollandiae can
+  both be accepted in one genus. Zoologists would call those two homonyms.
 - **Are two rows one name if their dates only overlap,** like Aus bus Smith, 1758 and Aus bus Smith,
   1758-03? They may be, so they're refused, or one could escape the other's ruling. If the author
   really published the name twice, the dates have to be close enough to show it.
+- **Should a ruling reach a row that only looks like the same name?** It doesn't, so a name can be
+  accepted beside a suppressed one that's cited much the same, with no warning. Refusing such rows
+  would be safer, but would also refuse some true records. There are three ways:
+  - The author is spelled differently, like L. and Linnaeus, or d'Orbigny and d’Orbigny.
+  - The dates are apart but in one year, like 1758-01 and 1758-03.
+  - The rows have different species_ids, perhaps by a slip.
+- **Should an unlikely date be refused?** Any year from 0000 to 9999 is taken, so 1185 typed for 1815
+  wins by priority. Zoological names begin in 1758, or 1757 for Clerck's spiders.
+- **Is 1801-02 a month or two years?** It's February 1801, though a catalog may mean 1801 to 1802. That
+  has to be typed 1801..1802, or the program may settle a priority that's really in doubt.
 
 ## Rules that must always hold
 1. A disqualified name is never accepted, whether it's suppressed or a younger homonym.

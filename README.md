@@ -36,9 +36,10 @@ It prints:
     For your attention:
       Fictum sp. [moth]: NEEDS A NEW NAME
 
-Species are in alphabetical order, and their names oldest first. `=` marks a name that lost, and `?`
-one that's still in contention in an `UNDECIDED` species, since it wins in some order of publication
-that the dates allow. Every name is cited in the current genus.
+Species are in alphabetical order. `?` marks a name that's still in contention in an `UNDECIDED`
+species, since it wins in some order of publication that the dates allow. `=` marks one that lost.
+The `?` names come before the `=` names, and each kind is listed oldest first. Every name is cited in
+the current genus.
 
 The exit code is 0 if the checklist was printed, even if some species need attention. It's 1 if the
 records have mistakes, which are listed by line in place of a checklist, 2 if the file can't be read
@@ -46,7 +47,7 @@ or the command line is wrong, and 3 if the output couldn't be written.
 
 ## The records
 The file is UTF-8 CSV with a header, and a row for each name. Columns may be in any order, and others
-are ignored. Capitals matter only in how an author, a label or a source is printed.
+are ignored. Capitals decide nothing, but an author, a label or a source is printed with them.
 
 | Column | Holds |
 |-|-|
@@ -71,8 +72,9 @@ These are proved of the names that the program goes on to judge, from any record
 - All of a species' names agree on its current genus.
 
 These are proved for any such list:
-- An accepted name is never suppressed. Unless it's protected, it's older than each of its homonyms
-  that isn't suppressed.
+- An accepted name is never suppressed, in its own row or in one that repeats it as above. A ruling
+  doesn't reach a row that spells the author another way.
+- Unless it's protected, an accepted name is older than each of its homonyms that isn't suppressed.
 - An accepted name is usable, and comes before its species' other names that aren't disqualified:
   first by protection, and then by age.
 - No two species are accepted under the same name.
@@ -91,7 +93,8 @@ They rely on the Unicode library to say when two authors or species_ids are the 
 nothing of a run that panics or runs out of memory. These are only tested:
 - **Reading** the CSV, its cells and its dates, that no row is dropped, and that sound records aren't
   refused. Drawn rows, typed in different ways, are compared with a plain model, and damaged records
-  cause no crash.
+  cause no crash. Invisible characters and extra columns make no difference, and an author with a
+  year or wide parentheses is refused.
 - **Printing:** the cited year, the wording, the "Accepted:" line, the genus that's named for a clash,
   the totals and the list for your attention. On drawn records of up to five names, every line is
   compared with a model that tries every order in which they could have appeared.
