@@ -25,6 +25,7 @@ pub proof fn overshadowed_never_wins(senior: Name, name: Name, names: [Name]) {
   prove every history: History {
     if history.is_possible(names) { not history.accepts(name) }
   } by {
+    // Whenever the name is usable, so is the senior one, which comes first.
     prove every a in history.events, b in history.events {
       if a.name == senior and b.name == name and history.can_use(b) {
         history.can_use(a) and not b.beats(a)

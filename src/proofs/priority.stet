@@ -26,6 +26,7 @@ proof fn one_stays_in_front(candidates: [Candidate]) {
   remaining = candidates.filter(each => not is_out(each))
   if remaining.min_by(each => (each.name.ruling != :protected, each.name.published.latest))
       is some(front) {
+    // Nothing that remains comes before it.
     prove every each in candidates {
       is_out(each) or not rules.takes_precedence(each.name, front.name)
     }
