@@ -111,6 +111,13 @@ pub fn build(names: [Name]) -> List<Entry> {
     }
   }
 
+  // A name with no ruling isn't accepted, or left in contention, if it looks like a suppressed one.
+  claim every entry in result, name in names, other in names {
+    if entry.species.verdict.favors(name) and name.ruling is none and other.ruling == :suppressed {
+      not rules.look_alike(name, other)
+    }
+  }
+
   // No two species are accepted under the same name.
   claim every i in 0..result.size, j in 0..i {
     if result[i].species.verdict is :accepted(a) and result[j].species.verdict is :accepted(b) {

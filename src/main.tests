@@ -229,9 +229,8 @@ fn outcome_of(rows: [Text]) -> Text? {
 }
 
 fn expect_agreement(world: World) {
-  rows = List.filled_by(world.rows.size, i => i)
   outcome = outcome_of(world.csv_rows())
-  expect (outcome is none) == rows.any(i => rows[..i].any(earlier => world.is_repeat(i, earlier)))
+  expect (outcome is none) == world.is_refused()
   expect outcome_of(world.csv_rows().reversed()) == outcome
   if outcome is some(text) { wording.expect_true_of(world, text) }
 }

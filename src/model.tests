@@ -9,14 +9,15 @@ pub type Taxon = one | two | three
 pub type Ruling = no_ruling | suppressed | protected
 
 // `from` and `to` number the days in order, and only their order matters.
-pub table When | written: Str    | cited: Str     | from: Int | to: Int {
-  early        | "1800"          | "1800"         | 1         | 2
-  first        | "1850-01-01"    | "1850"         | 3         | 3
-  june         | "1850-06"       | "1850"         | 4         | 5
-  year         | "1850"          | "1850"         | 3         | 6
-  range        | "1850-12..1900" | "1850-1900"    | 6         | 8
-  late         | "1900"          | "1900"         | 7         | 8
-  lost         | "unknown"       | "date unknown" | 0         | 9
+pub table When | written: Str | cited: Str | from: Int | to: Int | first_year: Int
+    | last_year: Int {
+  early | "1800"          | "1800"         | 1 | 2 | 1800 | 1800
+  first | "1850-01-01"    | "1850"         | 3 | 3 | 1850 | 1850
+  june  | "1850-06"       | "1850"         | 4 | 5 | 1850 | 1850
+  year  | "1850"          | "1850"         | 3 | 6 | 1850 | 1850
+  range | "1850-12..1900" | "1850-1900"    | 6 | 8 | 1850 | 1900
+  late  | "1900"          | "1900"         | 7 | 8 | 1900 | 1900
+  lost  | "unknown"       | "date unknown" | 0 | 9 | 0    | 9999
 }
 
 pub type Author = Int where 0 <= it < 3
@@ -49,12 +50,27 @@ pub fn World.is_same_species(self, a: Int, b: Int) -> Bool {
   a == b or (@rows[a].has_id and @rows[b].has_id and @rows[a].taxon == @rows[b].taxon)
 }
 
-// One of the two rows has to be refused.
-pub fn World.is_repeat(self, a: Int, b: Int) -> Bool {
+// This asks about every pair both ways round, so the order of the rows plays no part.
+pub fn World.is_refused(self) -> Bool {
+  rows = List.filled_by(@rows.size, i => i)
+  rows.any(a => rows.any(b => a != b and (@is_repeat(a, b) or @escapes_ruling(a, b))))
+}
+
+fn World.is_repeat(self, a: Int, b: Int) -> Bool {
   (one, other) = (@rows[a], @rows[b])
   (one.original, one.epithet, one.author) == (other.original, other.epithet, other.author)
     and max(one.when.from, other.when.from) <= min(one.when.to, other.when.to)
     and (not one.has_id or not other.has_id or one.taxon == other.taxon)
+}
+
+fn World.escapes_ruling(self, a: Int, b: Int) -> Bool {
+  (one, other) = (@rows[a], @rows[b])
+  are_two_species = one.has_id and other.has_id and one.taxon != other.taxon
+  (one.ruling, other.ruling) == (:no_ruling, :suppressed)
+    and (one.original, one.epithet) == (other.original, other.epithet)
+    and max(one.when.first_year, other.when.first_year)
+      <= min(one.when.last_year, other.when.last_year)
+    and not (are_two_species and one.author != other.author)
 }
 
 pub fn World.label(self, i: Int) -> Text {

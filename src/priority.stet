@@ -29,12 +29,17 @@ pub fn Species.name_count(self) -> Int {
   }
 }
 
-pub spec fn Species.lists(self, name: Name) -> Bool {
-  @synonyms.any(synonym => synonym.name == name) or match @verdict {
+// The name is accepted, or still in contention.
+pub spec fn Verdict.favors(self, name: Name) -> Bool {
+  match self {
     :accepted(accepted) => accepted == name
     :undecided(contenders) => contenders.any(each => each.name == name)
     :needs_new_name => false
   }
+}
+
+pub spec fn Species.lists(self, name: Name) -> Bool {
+  @synonyms.any(synonym => synonym.name == name) or @verdict.favors(name)
 }
 
 pub spec fn casts_shadow(senior: Candidate, name: Name) -> Bool {

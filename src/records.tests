@@ -179,7 +179,8 @@ table Writer | plain: Str      | odd: Str {
   muller     | "Müller"        | "mu\u{308}ller"
 }
 
-// `days` has a letter for each stretch of time that the date covers.
+// `days` has a letter for each stretch of time that the date covers: a to c in 1758, and the rest
+// in 1759.
 table When  | plain: Str            | odd: Str                 | cited: Str     | days: Str {
   year      | "1758"                | "1758-01..1758-12-31"    | "1758"         | "abc"
   march     | "1758-03"             | "1758-03-01..1758-03"    | "1758"         | "b"
@@ -215,6 +216,23 @@ fn Row.repeats(self, other: Row) -> Bool {
     and (@label == :blank or other.label == :blank or @label == other.label)
 }
 
+fn When.reaches_1758(self) -> Bool { @days.bytes.any(day => day <= 'c') }
+
+fn When.reaches_1759(self) -> Bool { @days.bytes.any(day => day > 'c') }
+
+fn Row.looks_like(self, other: Row) -> Bool {
+  (mine, theirs) = (@naming, other.naming)
+  are_two_species = @label != :blank and other.label != :blank and @label != other.label
+  (mine.genus, mine.epithet) == (theirs.genus, theirs.epithet)
+    and ((mine.when.reaches_1758() and theirs.when.reaches_1758())
+      or (mine.when.reaches_1759() and theirs.when.reaches_1759()))
+    and not (are_two_species and mine.writer != theirs.writer)
+}
+
+fn Row.first_look_alike(self, rows: [Row], decision: Decision) -> Int? {
+  rows.find_where(other => other.decision == decision and @looks_like(other))
+}
+
 // Compares each row with all of those above it. The header is line 1.
 fn expected_mistakes(rows: [Row]) -> List<Text> {
   var mistakes = List<Text>(), kept = List<Int>()
@@ -235,6 +253,19 @@ fn expected_mistakes(rows: [Row]) -> List<Text> {
       )
     } else {
       kept.push(at)
+      if row.decision == :no_ruling
+          and row.first_look_alike(rows[..at], :suppressed) is some(twin) {
+        mistakes.push(
+          "{at + 2}: this has no ruling, but looks like the suppressed name on line {twin + 2}"
+        )
+      }
+
+      if row.decision == :suppressed
+          and row.first_look_alike(rows[..at], :no_ruling) is some(twin) {
+        mistakes.push(
+          "{at + 2}: this is suppressed, but looks like the name on line {twin + 2}, which has no ruling"
+        )
+      }
     }
   }
 

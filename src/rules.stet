@@ -20,6 +20,19 @@ pub spec fn is_repeat(a: Name, b: Name) -> Bool {
     and (a.species_id == "" or b.species_id == "" or share_label(a, b))
 }
 
+// The records can't show whether these are one name. It takes both two species_ids and two authors
+// to tell apart identical names of one year.
+pub spec fn look_alike(a: Name, b: Name) -> Bool {
+  a.original_genus == b.original_genus
+    and a.epithet == b.epithet
+    and max(a.published.earliest.year, b.published.earliest.year)
+      <= min(a.published.latest.year, b.published.latest.year)
+    and not (a.species_id != ""
+      and b.species_id != ""
+      and not share_label(a, b)
+      and unicode.name_key(a.author) != unicode.name_key(b.author))
+}
+
 pub spec fn are_consistent(a: Name, b: Name) -> Bool {
   not is_repeat(a, b)
     and (a.species == b.species) == share_label(a, b)
