@@ -15,12 +15,6 @@
 - **Are two rows one name if their dates only overlap,** like Aus bus Smith, 1758 and Aus bus Smith,
   1758-03? They may be, so they're refused, or one could escape the other's ruling. If the author
   really published the name twice, the dates have to be close enough to show it.
-- **Should a ruling reach a row that only looks like the same name?** It doesn't, so a name can be
-  accepted beside a suppressed one that's cited much the same, with no warning. Refusing such rows
-  would be safer, but would also refuse some true records. There are three ways:
-  - The author is spelled differently, like L. and Linnaeus, or d'Orbigny and d’Orbigny.
-  - The dates are apart but in one year, like 1758-01 and 1758-03.
-  - The rows have different species_ids, perhaps by a slip.
 - **Should an unlikely date be refused?** Any year from 0000 to 9999 is taken, so 1185 typed for 1815
   wins by priority. Zoological names begin in 1758, or 1757 for Clerck's spiders.
 - **Is 1801-02 a month or two years?** It's February 1801, though a catalog may mean 1801 to 1802. That
@@ -37,6 +31,9 @@
 5. Author and year are in parentheses exactly when the species sits outside the name's original genus.
 6. Every name that I gave is in the checklist, under its own species, and one that lost has a true
    reason beside it.
+7. No checklist accepts a name, or leaves it in contention, when it has no ruling of its own and
+   looks like a suppressed one. README.md says when two rows look alike.
+8. Whether records are refused doesn't depend on the order of their rows.
 
 ## Other rules
 - Characters that can't be seen, such as a zero-width space or a soft hyphen, are dropped from cells
@@ -51,3 +48,6 @@
 - Two names of the very same day are undecided, like two whose dates overlap.
 - Two rows with the same original genus, epithet and author can't have dates that overlap, unless
   they have two different species_ids. Then the two are homonyms of each other.
+- A row is reported for one mistake: a bad cell, or else its current genus, or else a repeat, or else
+  the first row above it that it looks like. That row counts even if it was refused, unless it has a
+  bad cell.

@@ -64,16 +64,35 @@ One name is older than another only if every day that its date could mean is ear
 identical epithets of different species that were described in one genus, or sit in one now.
 [NOTES.md](NOTES.md) has the finer rules.
 
+### Rows that look alike
+Two rows *look alike* if they have the same original genus and epithet, and their dates reach into a
+common year (`unknown` reaches every year). The one exception is rows that have both two different
+species_ids, neither empty, and different authors.
+
+If two rows look alike, and one is suppressed while the other has no ruling, the records are refused,
+since they can't show whether the two are one name. That's as far as a ruling is followed: Aus bus L.,
+1759 can still be accepted beside a suppressed Aus bus Linnaeus, 1758.
+
+If the two rows are one name, keep just the one with the ruling. If both are true, do one of these:
+- If the other name has a ruling too, enter it. Don't mark it `protected` just to get it through,
+  since that overrides priority.
+- If they appeared in different years, give dates that show it.
+- If they're different species by different authors, give each its own species_id.
+- Otherwise leave out the suppressed row, and add it to the checklist by hand. A suppressed name
+  counts for nothing, so the same names are accepted without it. A species that has no other name
+  won't be listed, and needs a new one.
+
 ## What's proved, and what's only tested
 These are proved of the names that the program goes on to judge, from any records that it takes:
 - No two names have the same original genus, epithet and author, and dates that overlap, unless two
   different species_ids say that the name was given to two species.
+- No name without a ruling looks like a suppressed one.
 - Two names are of one species exactly when they have the same species_id, which isn't empty.
 - All of a species' names agree on its current genus.
 
 These are proved for any such list:
-- An accepted name is never suppressed, in its own row or in one that repeats it as above. A ruling
-  doesn't reach a row that spells the author another way.
+- An accepted name is never suppressed, in its own row or in one that repeats it as above.
+- A name that has no ruling and looks like a suppressed one is neither accepted nor marked `?`.
 - Unless it's protected, an accepted name is older than each of its homonyms that isn't suppressed.
 - An accepted name is usable, and comes before its species' other names that aren't disqualified:
   first by protection, and then by age.

@@ -106,8 +106,45 @@ test "a second row can't escape a ruling by a closer or a vaguer date" {
 }
 
 test "but an author can publish a name again later, or give it to two species" {
-  second = each("1,Aus,bus,Smith,1759-01-01,Aus,", "2,Aus,bus,Smith,1758-03,Aus,")
+  second = each(
+    "1,Aus,bus,Smith,1759-01-01,Aus,",
+    "2,Aus,bus,Smith,1758-03,Aus,suppressed",
+    "2,Aus,bus,Smith,1758-03,Aus,protected",
+  )
+
   expect mistakes_in(header + "1,Aus,bus,Smith,1758,Aus,suppressed\n" + second).is_empty()
+}
+
+test "a look-alike is reported on the later line, whichever of the two is suppressed" {
+  ruled = "1,Aus,bus,Smith,1758,Aus,suppressed\n"
+  unruled = each(
+    "2,Aus,bus,Smith,1758-03,Aus,\n",
+    "1,Aus,bus,Sm.,unknown,Aus,\n",
+    ",Aus,bus,Jones,1757..1758-01,Bus,\n",
+  )
+
+  expect mistakes_in(header + ruled + unruled)
+    == ["3: this has no ruling, but looks like the suppressed name on line 2"]
+  expect mistakes_in(header + unruled + ruled)
+    == ["3: this is suppressed, but looks like the name on line 2, which has no ruling"]
+}
+
+test "a refused look-alike can still be repeated, and a refused repeat can have a look-alike" {
+  rows = [
+    "1,Aus,bus,Linnaeus,1758,Aus,suppressed",
+    "1,Aus,bus,L.,1758,Aus,",
+    "1,Aus,bus,L.,1758,Aus,",
+    "2,Aus,cus,Linnaeus,1758,Aus,",
+    "2,Aus,cus,Linnaeus,1758,Aus,suppressed",
+    "2,Aus,cus,L.,1758,Aus,",
+  ]
+
+  expect mistakes_in(header + rows.join("\n")) == [
+    "3: this has no ruling, but looks like the suppressed name on line 2",
+    "4: this repeats the name on line 3",
+    "6: this repeats the name on line 5",
+    "7: this has no ruling, but looks like the suppressed name on line 6",
+  ]
 }
 
 test "a missing column is named" {

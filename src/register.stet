@@ -2,6 +2,7 @@
 // earlier row.
 import unicode
 import ./dates { Published }
+import ./look_alikes { Sightings }
 import ./names { Name }
 import ./rules
 
@@ -14,13 +15,15 @@ pub type Register {
   next_number: Int = 0,
   species_by_id: Map<Text, FirstRow> = Map(),
   mentions_by_name: Map<Identity, List<Mention>> = Map(),
+  sightings: Sightings = Sightings(),
 }
   claim rules.is_catalog(@names)
 
-  // The rest say why: no number is given out twice, and neither map forgets a name.
+  // The rest say why: no number is given out twice, and no name is forgotten.
   claim is_numbered(@names, @species_by_id, @next_number)
   claim every name in @names { has_first_row(name, @species_by_id) }
   claim every name in @names { is_mentioned(name, @mentions_by_name) }
+  claim every name in @names { @sightings.has(name) }
 
 type FirstRow { line: Int, species: Int, current_genus: Text }
 type Mention { line: Int, species: Int?, published: Published }
@@ -46,6 +49,9 @@ pub fn Register.add(edit self, take name: Name, line: Int) {
     @names.last() is some(added)
       and @names == old @names + [Name { ..old name, species: added.species }]
   }
+
+  // The row is sighted even if it's refused below, so that its look-alikes are reported too.
+  twin_line = @sightings.add(name, line)
 
   name.species = @next_number
   @next_number += 1
@@ -79,6 +85,9 @@ pub fn Register.add(edit self, take name: Name, line: Int) {
   }
 
   prove every earlier in @names { not rules.is_repeat(name, earlier) }
+
+  // This comes last, so that a repeat is reported as one, even if it repeats a look-alike.
+  if twin_line is some(twin) { fail BadRow { message: look_alike_message(name, twin) } }
   @names.push(name)
 }
 
@@ -111,6 +120,14 @@ fn repeat_message(earlier: Mention, published: Published) -> Text {
     "this repeats the name on line {earlier.line}"
   } else {
     "this may repeat the name on line {earlier.line}, since their dates overlap"
+  }
+}
+
+fn look_alike_message(name: Name, twin_line: Int) -> Text {
+  if name.is_suppressed() {
+    "this is suppressed, but looks like the name on line {twin_line}, which has no ruling"
+  } else {
+    "this has no ruling, but looks like the suppressed name on line {twin_line}"
   }
 }
 

@@ -33,8 +33,15 @@ pub spec fn look_alike(a: Name, b: Name) -> Bool {
       and unicode.name_key(a.author) != unicode.name_key(b.author))
 }
 
+// The name may be the suppressed one, in a row that doesn't say so.
+pub spec fn escapes_ruling(name: Name, other: Name) -> Bool {
+  name.ruling is none and other.ruling == :suppressed and look_alike(name, other)
+}
+
 pub spec fn are_consistent(a: Name, b: Name) -> Bool {
   not is_repeat(a, b)
+    and not escapes_ruling(a, b)
+    and not escapes_ruling(b, a)
     and (a.species == b.species) == share_label(a, b)
     and (a.species != b.species or a.current_genus == b.current_genus)
 }
