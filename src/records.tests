@@ -70,6 +70,15 @@ test "every bad row is reported, with its line" {
   ]
 }
 
+test "a mistyped year is refused, with the years that are allowed" {
+  date = each("1185", "8115", "1815..2100", "1815..1185")
+  mistakes = mistakes_in(header + "a,Aus,bus,Smith,{date},Aus,\na,Aus,cus,Jones,1800,Aus,\n")
+  expect mistakes == [
+    "2: date is \"{date}\", but should be like 1758, 1758-03, 1758-03-21, 1830..1835 or unknown,"
+      + " with years from 1757 to 2099",
+  ]
+}
+
 test "an author can't bring a year, or wide parentheses" {
   author = each("Smith, 1758", "Smith (1758)", "（Smith）")
   expect mistakes_in(header + ",Aus,bus,\"{author}\",1758,Aus,").size == 1
