@@ -2,7 +2,12 @@
 import time { Date }
 
 // A name was published on some day from `earliest` to `latest`, and nobody knows which.
-pub data Published { earliest: Date, latest: Date, written: Text } where earliest <= latest
+pub type Published {
+  pub readonly earliest: Date,
+  pub readonly latest: Date,
+  pub readonly written: Text,
+} where earliest <= latest
+  claim @written == "unknown" or (1757 <= @earliest.year and @latest.year <= 2099)
 
 const unknown = "unknown"
 

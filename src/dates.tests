@@ -32,6 +32,13 @@ test "anything else is refused" {
   expect parse(text) is none
 }
 
+test "a year is taken just if it's from 1757 to 2099, wherever it's written" {
+  form = each("Y", "Y-06", "Y-01-01", "Y-12-31", "Y..Y", "Y..2099", "1757..Y", "1757-01..Y-12-31")
+  for year in 0..=9999 {
+    expect (parse(form.replace("Y", year.zero_pad(4))) is not none) == (1757 <= year <= 2099)
+  }
+}
+
 test "one date is before another only if they share no day" {
   expect date("1850").is_surely_before(date("1851"))
   expect date("1850-03").is_surely_before(date("1850-04-01"))
