@@ -15,8 +15,6 @@
 - **Are two rows one name if their dates only overlap,** like Aus bus Smith, 1758 and Aus bus Smith,
   1758-03? They may be, so they're refused, or one could escape the other's ruling. If the author
   really published the name twice, the dates have to be close enough to show it.
-- **Should an unlikely date be refused?** Any year from 0000 to 9999 is taken, so 1185 typed for 1815
-  wins by priority. Zoological names begin in 1758, or 1757 for Clerck's spiders.
 - **Is 1801-02 a month or two years?** It's February 1801, though a catalog may mean 1801 to 1802. That
   has to be typed 1801..1802, or the program may settle a priority that's really in doubt.
 

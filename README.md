@@ -55,7 +55,7 @@ are ignored. Capitals decide nothing, but an author, a label or a source is prin
 | `original_genus` | The genus that the name was described in, in the letters a to z. |
 | `epithet` | Such as `leo` or `c-album`, with no accents. |
 | `author` | With no year (four digits in a row), and no parentheses around it. |
-| `date` | `1758`, `1758-03`, `1758-03-21`, a range such as `1830..1835-06`, or `unknown`. |
+| `date` | `1758`, `1758-03`, `1758-03-21`, a range such as `1830..1835-06`, or `unknown`. Each year has to be from 1757 to 2099. |
 | `current_genus` | The genus that the species sits in now. All of its rows have to agree. |
 | `ruling` | `suppressed`, `protected` or empty. |
 | `ruling_source` | Such as `Opinion 2027`. This column alone may be left out. |
@@ -87,6 +87,7 @@ These are proved of the names that the program goes on to judge, from any record
 - No two names have the same original genus, epithet and author, and dates that overlap, unless two
   different species_ids say that the name was given to two species.
 - No name without a ruling looks like a suppressed one.
+- Every date is `unknown`, or lies within the years 1757 to 2099.
 - Two names are of one species exactly when they have the same species_id, which isn't empty.
 - All of a species' names agree on its current genus.
 

@@ -9,6 +9,10 @@ pub type Published {
 } where earliest <= latest
   claim @written == "unknown" or (1757 <= @earliest.year and @latest.year <= 2099)
 
+// A year outside these is a slip. The oldest names are Clerck's spiders, from 1757.
+pub const first_year = 1757
+pub const last_year = 2099
+
 const unknown = "unknown"
 
 // Reads 1758, 1758-03, 1758-03-21, a range of those such as 1830..1835-06, or "unknown".
@@ -18,6 +22,7 @@ pub fn parse(text: Str) -> Published? {
   (earliest, _) = try first_and_last_day(from)
   (_, latest) = try first_and_last_day(to)
   if latest < earliest { return none }
+  if written != unknown and (earliest.year < first_year or latest.year > last_year) { return none }
   Published { earliest, latest, written }
 }
 

@@ -47,7 +47,7 @@ test "one date is before another only if they share no day" {
   expect not date("1850-01-01").is_surely_before(date("1850"))
   expect not date("1850-03-21").is_surely_before(date("1850-03-21"))
   expect not date("1758").is_surely_before(date("unknown"))
-  expect not date("unknown").is_surely_before(date("2999"))
+  expect not date("unknown").is_surely_before(date("2099"))
 }
 
 test "only the year is cited" {

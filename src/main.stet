@@ -12,8 +12,8 @@ import ./report
 //
 // The columns are species_id, original_genus, epithet, author, date, current_genus and ruling, and
 // there may be a ruling_source. Rows with the same species_id are names for the same species. A
-// date is like 1758, 1758-03, 1758-03-21, 1830..1835 or unknown. A ruling is suppressed, protected
-// or empty.
+// date is like 1758, 1758-03, 1758-03-21, 1830..1835 or unknown, with years from 1757 to 2099. A
+// ruling is suppressed, protected or empty.
 data Options { file: cli.FileOrDash? }
 
 Options is cli.Cli { file as "FILE" }

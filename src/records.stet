@@ -144,10 +144,12 @@ fn read_author(sheet: Sheet) -> Author {
     else fail refusal("author", text, "a name with no year, and no parentheses around it")
 }
 
+const date_forms = "like 1758, 1758-03, 1758-03-21, 1830..1835 or unknown, with years from"
+  + " {dates.first_year} to {dates.last_year}"
+
 fn read_date(sheet: Sheet) -> dates.Published {
   text = cell(sheet, "date")
-  dates.parse(text)
-    else fail refusal("date", text, "like 1758, 1758-03, 1758-03-21, 1830..1835 or unknown")
+  dates.parse(text) else fail refusal("date", text, date_forms)
 }
 
 fn read_ruling(sheet: Sheet) -> Ruling? {

@@ -63,7 +63,8 @@ test "every bad row is reported, with its line" {
     `3: epithet is "mülleri", but should be one word of the letters a to z, such as leo or c-album`,
     `4: author is "(Smith)", but should be a name with no year, and no parentheses around it`,
     `5: author is empty, but should be a name with no year, and no parentheses around it`,
-    `7: date is "1758-02-30", but should be like 1758, 1758-03, 1758-03-21, 1830..1835 or unknown`,
+    `7: date is "1758-02-30", but should be like 1758, 1758-03, 1758-03-21, 1830..1835 or unknown,`
+      + " with years from 1757 to 2099",
     `8: current_genus is empty, but should be one word of the letters a to z`,
     `9: author has a control character in it`,
     `10: species_id has a control character in it`,
