@@ -223,6 +223,45 @@ test "but a suppressed name can be near others in ways that leave no doubt" {
     """
 }
 
+test "a hyphen doesn't hide a homonym, and each epithet is printed with its own" {
+  text = checklist_of([
+    "a,Aus,novae-hollandiae,Latham,1790,Aus,",
+    "b,Aus,novaehollandiae,Stephens,1826,Aus,",
+    "b,Bus,rufus,Gould,1840,Aus,",
+  ])
+
+  expect text == """
+    Aus novae-hollandiae Latham, 1790
+        Accepted: its only name.
+
+    Aus rufus (Gould, 1840)
+        Described as Bus rufus.
+        Accepted: its oldest usable name.
+      = Aus novaehollandiae Stephens, 1826
+          Homonym of Aus novae-hollandiae Latham, 1790, which is older: 1790 against 1826.
+          That's another species, and both were described in Aus.
+
+    2 species from 3 names: 2 accepted, 0 undecided, 0 needing a new name.
+
+    """
+}
+
+test "but species and their names are listed by their printed spellings" {
+  text = checklist_of([
+    "a,Aus,ab,Smith,1800,Aus,",
+    "b,Aus,a-c,Smith,1800,Aus,",
+    "b,Aus,ba,Smith,1850,Aus,",
+    "b,Aus,b-c,Smith,1850,Aus,",
+  ])
+
+  expect text.lines().filter(line => line.starts_with("Aus") or line.starts_with("  =")) == [
+    "Aus a-c Smith, 1800",
+    "  = Aus b-c Smith, 1850",
+    "  = Aus ba Smith, 1850",
+    "Aus ab Smith, 1800",
+  ]
+}
+
 // Returns none if the records are refused.
 fn outcome_of(rows: [Text]) -> Text? {
   checklist_text(model.header + rows.join("\n")) catch records.Rejected { .. } { return none }

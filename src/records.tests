@@ -157,6 +157,14 @@ test "a refused look-alike can still be repeated, and a refused repeat can have 
   ]
 }
 
+test "a hyphen doesn't hide a repeat or a look-alike" {
+  first = ",Aus,novae-hollandiae,Lath.,1790-11,Aus,suppressed\n"
+  expect mistakes_in(header + first + "b,Aus,novaehollandiae,Latham,1788..1790-02,Bus,\n")
+    == ["3: this has no ruling, but looks like the suppressed name on line 2"]
+  expect mistakes_in(header + first + "b,Aus,nov-ae-hollandiae,Lath.,1790-11,Aus,\n")
+    == ["3: this repeats the name on line 2"]
+}
+
 test "a missing column is named" {
   expect mistakes_in(header.replace("author,date", "autor"))
     == ["1: the header has no column for author, date"]
