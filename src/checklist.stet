@@ -103,7 +103,8 @@ pub fn build(names: [Name]) -> List<Entry> {
   claim every entry in result, other in names, day: Date {
     if entry.species.verdict is :accepted(name)
         and other.ruling == :suppressed
-        and (other.original_genus, other.epithet) == (name.original_genus, name.epithet)
+        and other.original_genus == name.original_genus
+        and rules.share_epithet(other, name)
         and unicode.name_key(other.author) == unicode.name_key(name.author)
         and other.published.allows(day)
         and name.published.allows(day) {
@@ -118,10 +119,10 @@ pub fn build(names: [Name]) -> List<Entry> {
     }
   }
 
-  // No two species are accepted under the same name.
+  // No two species are accepted under the same name, or names that differ only by hyphens.
   claim every i in 0..result.size, j in 0..i {
     if result[i].species.verdict is :accepted(a) and result[j].species.verdict is :accepted(b) {
-      a.current_genus != b.current_genus or a.epithet != b.epithet
+      a.current_genus != b.current_genus or a.epithet.replace("-", "") != b.epithet.replace("-", "")
     }
   }
 

@@ -290,6 +290,7 @@ test "and so do 3,600 crowded worlds" {
         has_id: rng.below(8) > 0,
         original: model.Genus.all[rng.below(2)],
         epithet: model.Epithet.all[rng.below(2)],
+        hyphen: model.Hyphen.all[rng.below(3)],
         author: rng.below(3),
         when: model.When.all[rng.below(model.When.all.size)],
         ruling: if rng.below(2) == 0 { :no_ruling } else { model.Ruling.all[rng.below(3)] },
@@ -307,6 +308,7 @@ test "and so does every pair of identical names" {
     taxon: if i == 0 { :one } else { each(:one, :two) },
     original: if i == 0 { :aus } else { each(:aus, :bus) },
     epithet: :albus,
+    hyphen: if i == 0 { :no_hyphen } else { each(:no_hyphen, :after_two) },
     author: if i == 0 { 0 } else { each(0, 1) },
     when: each(:early, :june, :year),
     ruling: each(model.Ruling.all),

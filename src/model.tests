@@ -5,6 +5,7 @@
 
 pub type Genus = aus | bus
 pub type Epithet = albus | niger
+pub type Hyphen = no_hyphen | after_one | after_two
 pub type Taxon = one | two | three
 pub type Ruling = no_ruling | suppressed | protected
 
@@ -27,6 +28,7 @@ pub data Row {
   has_id: Bool = true,  // Without one it's a species on its own, in the same genus as its taxon.
   original: Genus,
   epithet: Epithet,
+  hyphen: Hyphen = :no_hyphen,  // This changes how the epithet is written, and nothing else.
   author: Author,
   when: When,
   ruling: Ruling,
@@ -38,6 +40,12 @@ pub data World { rows: List<Row>, homes: [Genus; 3] } where rows.size <= 5
 
 pub fn Genus.text(self) -> Str {
   if self == :aus { "Aus" } else { "Bus" }
+}
+
+fn Row.spelling(self) -> Text {
+  letters = @epithet.name
+  at = Int(@hyphen)
+  if at == 0 { letters } else { "{letters[..at]}-{letters[at..]}" }
 }
 
 pub fn World.home(self, i: Int) -> Genus { @homes[Int(@rows[i].taxon)] }
@@ -74,16 +82,14 @@ fn World.escapes_ruling(self, a: Int, b: Int) -> Bool {
 }
 
 pub fn World.label(self, i: Int) -> Text {
-  if @rows[i].has_id { @rows[i].taxon.name } else { @rows[i].epithet.name }
+  if @rows[i].has_id { @rows[i].taxon.name } else { @rows[i].spelling() }
 }
 
 pub fn World.source(self, i: Int) -> Text {
   @rows[i].opinion.map(number => "Opinion {number}") else "a ruling"
 }
 
-pub fn World.first_name(self, i: Int) -> Text {
-  "{@rows[i].original.text()} {@rows[i].epithet.name}"
-}
+pub fn World.first_name(self, i: Int) -> Text { "{@rows[i].original.text()} {@rows[i].spelling()}" }
 
 pub const header =
   "species_id,original_genus,epithet,author,date,current_genus,ruling,ruling_source\n"
@@ -94,7 +100,7 @@ pub fn World.csv_rows(self) -> List<Text> {
     id = if row.has_id { row.taxon.name } else { "" }
     ruling = if row.ruling == :no_ruling { "" } else { row.ruling.name }
     source = if row.ruling != :no_ruling and row.opinion is not none { @source(i) } else { "" }
-    "{id},{row.original.text()},{row.epithet.name},Author{row.author},{row.when.written},"
+    "{id},{row.original.text()},{row.spelling()},Author{row.author},{row.when.written},"
       + "{@home(i).text()},{ruling},{source}"
   })
 }
@@ -103,7 +109,7 @@ pub fn World.citation(self, i: Int) -> Text {
   row = @rows[i]
   plain = "Author{row.author}, {row.when.cited}"
   authorship = if row.original == @home(i) { plain } else { "({plain})" }
-  "{@home(i).text()} {row.epithet.name} {authorship}"
+  "{@home(i).text()} {row.spelling()} {authorship}"
 }
 
 // Returns every order of the rows, oldest first, that their dates allow.

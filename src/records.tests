@@ -225,8 +225,8 @@ table Genus | plain: Str | odd: Str {
 }
 
 table Epithet | plain: Str | odd: Str {
-  albus       | "albus"    | "Albus"
-  alba        | "alba"     | " ALBA"
+  albus       | "albus"    | "Al-bus"
+  alba        | "alba"     | " A-LB-A"
 }
 
 table Writer | plain: Str      | odd: Str {
@@ -339,7 +339,9 @@ fn expect_read_as_meant(rows: [Row]) {
     found = names[at]
     expect found.species_id.lower_ascii() == row.label.plain
     expect found.original_genus == row.naming.genus.plain
-    expect found.epithet == row.naming.epithet.plain
+    epithet = row.naming.epithet
+    expect found.epithet
+      == if row.is_odd { epithet.odd.trim().lower_ascii() } else { epithet.plain }
     expect unicode.name_key(found.author) == unicode.name_key(row.naming.writer.plain)
     expect found.published.year() == row.naming.when.cited
     expect found.current_genus == row.home.plain

@@ -10,10 +10,15 @@ pub spec fn share_label(a: Name, b: Name) -> Bool {
     and unicode.name_key(a.species_id) == unicode.name_key(b.species_id)
 }
 
+// Hyphens make no difference, so novae-hollandiae is novaehollandiae.
+pub spec fn share_epithet(a: Name, b: Name) -> Bool {
+  a.epithet.replace("-", "") == b.epithet.replace("-", "")
+}
+
 // These may be two rows for one name, and no species_ids say that it was given to two species.
 pub spec fn is_repeat(a: Name, b: Name) -> Bool {
   a.original_genus == b.original_genus
-    and a.epithet == b.epithet
+    and share_epithet(a, b)
     and unicode.name_key(a.author) == unicode.name_key(b.author)
     and not is_older(a, b)
     and not is_older(b, a)
@@ -24,7 +29,7 @@ pub spec fn is_repeat(a: Name, b: Name) -> Bool {
 // to tell apart identical names of one year.
 pub spec fn look_alike(a: Name, b: Name) -> Bool {
   a.original_genus == b.original_genus
-    and a.epithet == b.epithet
+    and share_epithet(a, b)
     and max(a.published.earliest.year, b.published.earliest.year)
       <= min(a.published.latest.year, b.published.latest.year)
     and not (a.species_id != ""
@@ -60,7 +65,7 @@ pub spec fn takes_precedence(a: Name, b: Name) -> Bool {
 
 pub spec fn are_homonyms(a: Name, b: Name) -> Bool {
   a.species != b.species
-    and a.epithet == b.epithet
+    and share_epithet(a, b)
     and (a.original_genus == b.original_genus or a.current_genus == b.current_genus)
 }
 
