@@ -10,8 +10,7 @@
 - **What if two protected names compete,** for one species or for one name in a genus? Age decides
   between them, and the checklist says so.
 - **Are albus and alba identical?** No. Epithets are compared letter by letter, and an ending isn't
-  changed to agree with a new genus. A hyphen counts too, so novae-hollandiae and novaehollandiae can
-  both be accepted in one genus. Zoologists would call those two homonyms.
+  changed to agree with a new genus.
 - **Are two rows one name if their dates only overlap,** like Aus bus Smith, 1758 and Aus bus Smith,
   1758-03? They may be, so they're refused, or one could escape the other's ruling. If the author
   really published the name twice, the dates have to be close enough to show it.
@@ -22,7 +21,7 @@
 1. A disqualified name is never accepted, whether it's suppressed or a younger homonym.
 2. A species gets its oldest usable name, unless a ruling protects another. It's flagged as needing
    a new name exactly when all of its names are disqualified.
-3. No two species are accepted under the same name.
+3. No two species are accepted under the same name, or under names that differ only by hyphens.
 4. The program never guesses. If the dates can't settle which name wins, I'm told so, and if they
    can, I'm given the name. A name is marked as in contention only if it wins in some order of
    publication that the dates allow.

@@ -62,6 +62,8 @@ are ignored. Capitals decide nothing, but an author, a label or a source is prin
 
 One name is older than another only if every day that its date could mean is earlier. Homonyms are
 identical epithets of different species that were described in one genus, or sit in one now.
+Hyphens make no difference wherever two epithets are compared, but each is printed, and put in
+order, as its own row spells it.
 [NOTES.md](NOTES.md) has the finer rules.
 
 ### Rows that look alike
@@ -97,7 +99,7 @@ These are proved for any such list:
 - Unless it's protected, an accepted name is older than each of its homonyms that isn't suppressed.
 - An accepted name is usable, and comes before its species' other names that aren't disqualified:
   first by protection, and then by age.
-- No two species are accepted under the same name.
+- No two species are accepted under the same name, or under names that differ only by hyphens.
 - A species is flagged as needing a new name exactly when all of its names are disqualified.
 - Of all the orders of publication that the dates allow, an accepted name wins in every one, a name
   marked `?` wins in some and not in others, and a name marked `=` wins in none. So a species is

@@ -32,11 +32,28 @@ pub fn assess(names: [Name]) -> List<Candidate> {
   claim result.map(each => each.name) == names
   claim every each in result { each.standing.is_true_of(each.name, names) }
 
-  by_original = names.group_by(name => (name.original_genus, name.epithet))
-  by_current = names.group_by(name => (name.current_genus, name.epithet))
+  by_original = names.group_by(name => (name.original_genus, name.epithet_key()))
+  by_current = names.group_by(name => (name.current_genus, name.epithet_key()))
+  prove every key, group in by_original, rival in group {
+    key == (rival.original_genus, rival.epithet_key())
+  }
+
+  prove every key, group in by_current, rival in group {
+    key == (rival.current_genus, rival.epithet_key())
+  }
+
+  prove every rival in names {
+    by_original.get((rival.original_genus, rival.epithet_key())) is some(group) and group.has(rival)
+  }
+
+  prove every rival in names {
+    by_current.get((rival.current_genus, rival.epithet_key())) is some(group) and group.has(rival)
+  }
+
   names.map(name => {
-    primary = by_original.get((name.original_genus, name.epithet)) else panic("it was grouped")
-    secondary = by_current.get((name.current_genus, name.epithet)) else panic("it was grouped")
+    epithet = name.epithet_key()
+    primary = by_original.get((name.original_genus, epithet)) else panic("it was grouped")
+    secondary = by_current.get((name.current_genus, epithet)) else panic("it was grouped")
     found = standing(name, primary, secondary)
     proof only_homonyms_matter(found, name, primary + secondary, names)
     Candidate { name, standing: found }
@@ -47,11 +64,11 @@ pub fn assess(names: [Name]) -> List<Candidate> {
 // one.
 fn standing(name: Name, primary: [Name], secondary: [Name]) -> Standing {
   proved require every rival in primary {
-    rival.epithet == name.epithet and rival.original_genus == name.original_genus
+    rules.share_epithet(rival, name) and rival.original_genus == name.original_genus
   }
 
   proved require every rival in secondary {
-    rival.epithet == name.epithet and rival.current_genus == name.current_genus
+    rules.share_epithet(rival, name) and rival.current_genus == name.current_genus
   }
 
   proved require every rival in primary {

@@ -11,7 +11,7 @@ data Heading { genus: Text, epithet: Text, ruling: Ruling? }
 data Sighting { line: Int, label: Text?, author: Text, first_year: Int, last_year: Int }
 
 fn heading_of(name: Name, ruling: Ruling?) -> Heading {
-  Heading { genus: name.original_genus, epithet: name.epithet, ruling }
+  Heading { genus: name.original_genus, epithet: name.epithet_key(), ruling }
 }
 
 fn sighting_of(name: Name, line: Int) -> Sighting {

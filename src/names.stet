@@ -18,7 +18,7 @@ pub type Ruling = suppressed | protected
 pub data Name {
   species: Int,      // Names with the same number are judged to mean the same species.
   species_id: Text,  // This is the curator's label for that species, and may be empty.
-  epithet: Text,
+  epithet: Text,     // This is as it's printed. Compare epithets by `epithet_key`.
   author: Author,
   published: Published,
   original_genus: Text,
@@ -26,6 +26,9 @@ pub data Name {
   ruling: Ruling?,
   ruling_source: Text,  // This is like "Opinion 2027", and may be empty.
 }
+
+// Two epithets are identical if they differ only by hyphens.
+pub fn Name.epithet_key(self) -> Text { @epithet.replace("-", "") }
 
 pub fn Name.is_suppressed(self) -> Bool { @ruling == :suppressed }
 

@@ -44,7 +44,7 @@ pub spec fn Species.lists(self, name: Name) -> Bool {
 
 pub spec fn casts_shadow(senior: Candidate, name: Name) -> Bool {
   senior.standing is :doubtful(rival)
-    and senior.name.epithet == name.epithet
+    and rules.share_epithet(senior.name, name)
     and rules.takes_precedence(senior.name, name)
     and (rival.original_genus == name.original_genus or rival.current_genus == name.current_genus)
 }
@@ -101,8 +101,9 @@ pub fn settle(candidates: [Candidate]) -> Species {
   }
 
   leader = find_leader(candidates)
-  doubts =
-    candidates.filter(each => each.standing is :doubtful(_)).group_by(each => each.name.epithet)
+  doubts = candidates
+    .filter(each => each.standing is :doubtful(_))
+    .group_by(each => each.name.epithet_key())
   prove are_doubts_of(doubts, candidates)
   prove every each in candidates {
     (loss_of(each, leader, doubts) is none) == is_in_contention(each, candidates)
@@ -142,7 +143,7 @@ fn find_leader(candidates: [Candidate]) -> Name? {
   leader.name
 }
 
-// Returns none if the name may still win. `doubts` has the species' doubtful names, by epithet.
+// Returns none if the name may still win. `doubts` has the species' doubtful names, by epithet key.
 fn loss_of(candidate: Candidate, leader: Name?, doubts: Map<Text, List<Candidate>>) -> Loss? {
   match candidate.standing {
     :suppressed => :suppressed
@@ -150,7 +151,7 @@ fn loss_of(candidate: Candidate, leader: Name?, doubts: Map<Text, List<Candidate
     :usable | :doubtful(_) => {
       name = candidate.name
       if leader is some(best) and best.surely_outranks(name) { return :outranked(best) }
-      identical_names = try doubts.get(name.epithet)
+      identical_names = try doubts.get(name.epithet_key())
       senior = try identical_names.first_where(each => overshadows(each, name))
       :overshadowed(senior.name)
     }

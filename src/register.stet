@@ -34,7 +34,7 @@ data Identity { genus: Text, epithet: Text, author: Text }
 fn identity_of(name: Name) -> Identity {
   Identity {
     genus: name.original_genus,
-    epithet: name.epithet,
+    epithet: name.epithet_key(),
     author: unicode.name_key(name.author),
   }
 }
