@@ -93,6 +93,8 @@ These are proved of the names that the program goes on to judge, from any record
 - Two names are of one species exactly when they have the same species_id, which isn't empty.
 - All of a species' names agree on its current genus.
 
+Reading the records is also proved to end, whatever the file holds.
+
 These are proved for any such list:
 - An accepted name is never suppressed, in its own row or in one that repeats it as above.
 - A name that has no ruling and looks like a suppressed one is neither accepted nor marked `?`.

@@ -23,11 +23,14 @@ type Sheet { reader: csv.Reader, headings: List<Text> }
 
 pub fn parse(text: Str) -> List<Name> {
   claim if succeeds { rules.is_catalog(result) }
+  claim terminates
 
   var known = Register(), mistakes = List<Mistake>()
   {
     var sheet = open(text)
     while sheet.next() {
+      decreases sheet.reader.remaining().size
+
       line = sheet.reader.line
       known.add(read_name(sheet), line) catch BadRow { message } {
         mistakes.push(Mistake { line, message })
@@ -67,7 +70,13 @@ fn open(text: Str) -> Sheet {
 
 // Moves to the next row that isn't empty, or returns false if there's none.
 fn Sheet.next(edit self) -> Bool {
+  claim if succeeds and result {
+    @reader.remaining().size < (old self).reader.remaining().size
+  }
+
   while @reader.next() {
+    invariant @reader.remaining().size <= (old self).reader.remaining().size
+
     if @reader.row.size != @headings.size {
       fail csv.ParseError { line: @reader.line, kind: :wrong_cell_count }
     }
