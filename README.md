@@ -123,7 +123,7 @@ nothing of a run that panics or runs out of memory. These are only tested:
   the totals and the list for your attention. On drawn records of up to five names, every line is
   compared with a model that tries every order in which they could have appeared.
 - **Order:** species are alphabetical, names are oldest first, and the order of the rows makes no
-  difference.
+  difference, either to the checklist or to whether the records are refused.
 
 A million names take about 8 seconds and 2 GB. Identical names in one genus are compared in pairs, so
 20,000 of them with one date take about 12 seconds.

@@ -359,20 +359,43 @@ test "rows are grouped or refused by what they mean, however they're typed" (row
 }
 
 // Generated rows are seldom the same name, or one cell away from it.
+fn nearly_alike_rows(edit rng: random.Rng) -> List<Row> {
+  List.filled_by(2 + rng.below(3), _ => Row {
+    label: Label.all[rng.below(3)],
+    naming: Naming {
+      genus: if rng.below(4) > 0 { :aus } else { :bus },
+      epithet: if rng.below(4) > 0 { :albus } else { :alba },
+      writer: if rng.below(4) > 0 { :muller } else { :smith },
+      when: if rng.below(2) > 0 { :year } else { When.all[rng.below(When.all.size)] },
+    },
+    home: if rng.below(6) > 0 { :aus } else { :bus },
+    decision: Decision.all[rng.below(3)],
+    is_odd: rng.below(2) == 0,
+  })
+}
+
 test "and so are 3,000 short lists of names that are nearly alike" {
   var rng = random.new(1758)
-  for _ in 0..3000 {
-    expect_read_as_meant(List.filled_by(2 + rng.below(3), _ => Row {
-      label: Label.all[rng.below(3)],
-      naming: Naming {
-        genus: if rng.below(4) > 0 { :aus } else { :bus },
-        epithet: if rng.below(4) > 0 { :albus } else { :alba },
-        writer: if rng.below(4) > 0 { :muller } else { :smith },
-        when: if rng.below(2) > 0 { :year } else { When.all[rng.below(When.all.size)] },
-      },
-      home: if rng.below(6) > 0 { :aus } else { :bus },
-      decision: Decision.all[rng.below(3)],
-      is_odd: rng.below(2) == 0,
-    }))
+  for _ in 0..3000 { expect_read_as_meant(nearly_alike_rows(edit rng)) }
+}
+
+// Returns the text of the rows in each of their orders.
+fn orders_of(rows: [Row]) -> List<Text> {
+  if rows.is_empty() { return [""] }
+  var found = List<Text>()
+  for at, row in rows {
+    for rest in orders_of(rows[..at] + rows[at + 1..]) { found.push("{row.typed()}\n{rest}") }
+  }
+
+  found
+}
+
+test "rows are refused in all of their orders, or in none" {
+  set_time_limit(120s)
+  var rng = random.new(1757)
+  for _ in 0..1000 {
+    orders = orders_of(nearly_alike_rows(edit rng))
+    refused = orders.filter(order => not mistakes_in(with_source + order).is_empty())
+    expect refused.is_empty() or refused == orders
   }
 }
