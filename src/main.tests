@@ -279,10 +279,10 @@ test "the checklist agrees with every history that the dates allow" (world: Worl
 }
 
 // Generated worlds are often small, and it takes several names for one clash to bear on another.
-test "and so do 3,600 crowded worlds" {
+test "and so do 4,400 crowded worlds" {
   set_time_limit(120s)
   var rng = random.new(1758)
-  for _ in 0..3600 {
+  for _ in 0..4400 {
     var rows = List<model.Row>()
     for _ in 0..5 {
       rows.push(model.Row {
