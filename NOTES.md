@@ -1,21 +1,7 @@
 # Notes
 
 ## Open questions about the spec
-- **Which genus makes two names homonyms?** The spec says "in one genus". We count both cases that
-  zoologists do: the names were described in one genus, even if they've since moved apart, or they
-  sit in one genus now. A name that has left a genus doesn't clash with one that only moved into it.
-- **What happens to the older homonym of a protected name?** If both sit in one genus now, it's
-  unusable, even if the protected name lost to another in its own species. If they sit in different
-  genera, it keeps its name.
-- **What if two protected names compete,** for one species or for one name in a genus? Age decides
-  between them, and the checklist says so.
-- **Are albus and alba identical?** No. Epithets are compared letter by letter, and an ending isn't
-  changed to agree with a new genus.
-- **Are two rows one name if their dates only overlap,** like Aus bus Smith, 1758 and Aus bus Smith,
-  1758-03? They may be, so they're refused, or one could escape the other's ruling. If the author
-  really published the name twice, the dates have to be close enough to show it.
-- **Is 1801-02 a month or two years?** It's February 1801, though a catalog may mean 1801 to 1802. That
-  has to be typed 1801..1802, or the program may settle a priority that's really in doubt.
+None.
 
 ## Rules that must always hold
 1. A disqualified name is never accepted, whether it's suppressed or a younger homonym.
@@ -35,6 +21,16 @@
 ## Other rules
 - Characters that can't be seen, such as a zero-width space or a soft hyphen, are dropped from cells
   and headings. A cell with a control character, or a mark that turns text around, is refused.
+- Two names can be homonyms if they were described in one genus, even if they've since moved apart,
+  or if they sit in one genus now. A name that has left a genus doesn't clash with one that only
+  moved into it.
+- Epithets are compared letter by letter, so albus and alba are different, and an ending isn't
+  changed to agree with a new genus.
+- The older homonym of a protected name is unusable if both sit in one genus now, even if the
+  protected name lost to another in its own species. If they sit in different genera, it keeps its
+  name.
+- If two protected names compete, for one species or for one name in a genus, age decides between
+  them, and the checklist says so.
 - A suppressed name counts for nothing: it doesn't make a younger homonym unusable.
 - Any other name does, even if it's a junior synonym or is itself a younger homonym.
 - If two homonyms share both genera, the checklist names the one that they were described in, unless
@@ -43,8 +39,9 @@
 - A name has lost if an identical name of its species comes before it, and each possible homonym of
   that one would disqualify both. The checklist says that it "can't win".
 - Two names of the very same day are undecided, like two whose dates overlap.
-- Two rows with the same original genus, epithet and author can't have dates that overlap, unless
-  they have two different species_ids. Then the two are homonyms of each other.
+- Two rows with the same original genus, epithet and author can't have dates that overlap, like
+  1758 and 1758-03, unless they have two different species_ids. Then the two are homonyms of each
+  other, but they still look alike, so one can't be suppressed while the other has no ruling.
 - A row is reported for one mistake: a bad cell, or else its current genus, or else a repeat, or else
   the first row above it that it looks like. That row counts even if it was refused, unless it has a
   bad cell.

@@ -60,6 +60,8 @@ are ignored. Capitals decide nothing, but an author, a label or a source is prin
 | `ruling` | `suppressed`, `protected` or empty. |
 | `ruling_source` | Such as `Opinion 2027`. This column alone may be left out. |
 
+`1801-02` is February 1801. Two years are typed `1801..1802`.
+
 One name is older than another only if every day that its date could mean is earlier. Homonyms are
 identical epithets of different species that were described in one genus, or sit in one now.
 Hyphens make no difference wherever two epithets are compared, but each is printed, and put in
@@ -113,12 +115,13 @@ These are proved for any such list:
 - A name's author and year are in parentheses exactly when its current genus isn't its original one.
 
 The proofs begin once a row's cells have been read, and end with the decisions and the authorship.
-They rely on the Unicode library to say when two authors or species_ids are the same. They say
-nothing of a run that panics or runs out of memory. These are only tested:
-- **Reading** the CSV, its cells and its dates, that no row is dropped, and that sound records aren't
-  refused. Drawn rows, typed in different ways, are compared with a plain model, and damaged records
-  cause no crash. Invisible characters and extra columns make no difference, and an author with a
-  year or wide parentheses is refused.
+They rely on the Unicode library to say when two authors or species_ids are the same, and on the
+standard one to drop hyphens. They say nothing of a run that panics or runs out of memory. These are
+only tested:
+- **Reading** the CSV, its cells and its dates, that no row is dropped, that sound records aren't
+  refused, and the line and message for each mistake. Drawn rows, typed in different ways, are
+  compared with a plain model, and damaged records cause no crash. Invisible characters and extra
+  columns make no difference, and an author with a year or wide parentheses is refused.
 - **Printing:** the cited year, the wording, the "Accepted:" line, the genus that's named for a clash,
   the totals and the list for your attention. On drawn records of up to five names, every line is
   compared with a model that tries every order in which they could have appeared.
