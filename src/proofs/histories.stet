@@ -78,6 +78,8 @@ pub proof fn contender_sometimes_wins(name: Name, names: [Name]) {
 
   history = best_history_for(name, names)
   best_history_is_possible(name, names)
+
+  // Whatever the dates settle is so in this history too.
   sure_rules_hold(history, names)
   prove every event in history.events {
     if event.name == name { history.can_use(event) }
