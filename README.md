@@ -114,10 +114,10 @@ These are proved for any such list:
 - Every name is listed under its own species, none is added, and each reason for a loss is true.
 - A name's author and year are in parentheses exactly when its current genus isn't its original one.
 
-The proofs begin once a row's cells have been read, and end with the decisions and the authorship.
-They rely on the Unicode library to say when two authors or species_ids are the same, and on the
-standard one to drop hyphens. They say nothing of a run that panics or runs out of memory. These are
-only tested:
+The proofs about names begin once a row's cells have been read, and end with the decisions and the
+authorship. They rely on the Unicode library to say when two authors or species_ids are the same, and
+on the standard one to drop hyphens. They say nothing of a run that panics or runs out of memory.
+These are only tested:
 - **Reading** the CSV, its cells and its dates, that no row is dropped, that sound records aren't
   refused, and the line and message for each mistake. Drawn rows, typed in different ways, are
   compared with a plain model, and damaged records cause no crash. Invisible characters and extra
@@ -128,5 +128,6 @@ only tested:
 - **Order:** species are alphabetical, names are oldest first, and the order of the rows makes no
   difference, either to the checklist or to whether the records are refused.
 
-A million names take about 8 seconds and 2 GB. Identical names in one genus are compared in pairs, so
-20,000 of them with one date take about 12 seconds.
+A million names take about 9 seconds and 2 GB. Identical names in one genus are compared in pairs, so
+20,000 of them with one date take about 12 seconds, and 20,000 that are suppressed take about 4 to
+check against as many with no ruling.
