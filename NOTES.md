@@ -7,7 +7,8 @@ None.
 1. A disqualified name is never accepted, whether it's suppressed or a younger homonym.
 2. A species gets its oldest usable name, unless a ruling protects another. It's flagged as needing
    a new name exactly when all of its names are disqualified.
-3. No two species are accepted under the same name, or under names that differ only by hyphens.
+3. No two species are accepted in one genus under the same epithet, as it's printed or as its row has
+   it, hyphens aside, or under two forms of one adjective.
 4. The program never guesses. If the dates can't settle which name wins, I'm told so, and if they
    can, I'm given the name. A name is marked as in contention only if it wins in some order of
    publication that the dates allow.
@@ -16,7 +17,9 @@ None.
    reason beside it.
 7. No checklist accepts a name, or leaves it in contention, when it has no ruling of its own and
    looks like a suppressed one. README.md says when two rows look alike.
-8. Whether records are refused doesn't depend on the order of their rows.
+8. The order of the rows changes neither the checklist nor whether the records are refused.
+9. Where a genus has a gender, every adjective cited in it has that gender's form. No other epithet
+   is ever respelled, and a gender never changes which row wins.
 
 ## Other rules
 - Characters that can't be seen, such as a zero-width space or a soft hyphen, are dropped from cells
@@ -24,8 +27,8 @@ None.
 - Two names can be homonyms if they were described in one genus, even if they've since moved apart,
   or if they sit in one genus now. A name that has left a genus doesn't clash with one that only
   moved into it.
-- Epithets are compared letter by letter, so albus and alba are different, and an ending isn't
-  changed to agree with a new genus.
+- An adjective's three forms are typed with no spaces around the slashes. Hyphens in them are never
+  printed, and a hyphen in an epithet doesn't hide its ending.
 - The older homonym of a protected name is unusable if both sit in one genus now, even if the
   protected name lost to another in its own species. If they sit in different genera, it keeps its
   name.
@@ -42,6 +45,8 @@ None.
 - Two rows with the same original genus, epithet and author can't have dates that overlap, like
   1758 and 1758-03, unless they have two different species_ids. Then the two are homonyms of each
   other, but they still look alike, so one can't be suppressed while the other has no ruling.
-- A row is reported for one mistake: a bad cell, or else its current genus, or else a repeat, or else
-  the first row above it that it looks like. That row counts even if it was refused, unless it has a
-  bad cell.
+- A row is reported for one mistake: a bad cell, or else a gender that disagrees, or else an
+  adjective that does, or else its current genus, or else a repeat, or else the first row above it
+  that it looks like. That row counts even if it was refused, unless it has a bad cell.
+- A gender or an adjective that disagrees with an earlier one counts for nothing while the other rows
+  are checked, and nor does one in a row with a bad cell. Any other counts, even in a refused row.
