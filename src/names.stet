@@ -1,5 +1,6 @@
 // A published name, and how it's cited.
 import unicode
+import ./adjectives { Adjective }
 import ./dates { Published }
 import ./rules
 
@@ -24,7 +25,10 @@ pub data Name {
   original_genus: Text,
   current_genus: Text,
   ruling: Ruling?,
-  ruling_source: Text,  // This is like "Opinion 2027", and may be empty.
+  ruling_source: Text,                   // This is like "Opinion 2027", and may be empty.
+  adjective: Frozen<Adjective>? = none,  // The epithet is spelled like one of this one's forms.
+  // The epithet never changes, even if it's spelled like an adjective.
+  is_invariable: Bool = false,
 }
 
 // Two epithets are identical if they differ only by hyphens.

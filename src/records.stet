@@ -1,6 +1,7 @@
 // Reads the curator's records, which are CSV with a row for each name.
 import csv
 import unicode
+import ./adjectives { Adjective }
 import ./dates
 import ./names { Author, Name, Ruling }
 import ./register { BadRow, Register }
@@ -16,7 +17,7 @@ const required_columns: List<Text> = [
   "species_id", "original_genus", "epithet", "author", "date", "current_genus", "ruling",
 ]
 
-const source_column = "ruling_source"
+const optional_columns: List<Text> = ["ruling_source", "grammar"]
 
 // This keeps the headings itself, since `csv.named_reader` won't let unused columns share one.
 type Sheet { reader: csv.Reader, headings: List<Text> }
@@ -53,7 +54,7 @@ fn open(text: Str) -> Sheet {
     []
   }
 
-  for column in required_columns + [source_column] {
+  for column in required_columns + optional_columns {
     if headings.count(heading => heading == column) > 1 {
       fail csv.ParseError { line: reader.line, kind: :duplicate_column }
     }
@@ -88,7 +89,7 @@ fn Sheet.next(edit self) -> Bool {
 }
 
 fn read_name(sheet: Sheet) -> Name {
-  Name {
+  var name = Name {
     species: 0,  // The register numbers it.
     species_id: cell(sheet, "species_id"),
     original_genus: read_genus(sheet, "original_genus"),
@@ -97,8 +98,17 @@ fn read_name(sheet: Sheet) -> Name {
     published: read_date(sheet),
     current_genus: read_genus(sheet, "current_genus"),
     ruling: read_ruling(sheet),
-    ruling_source: read_ruling_source(sheet),
+    ruling_source: optional_cell(sheet, "ruling_source"),
   }
+
+  grammar = optional_cell(sheet, "grammar")
+  if grammar.equals_no_case_ascii("invariable") {
+    name.is_invariable = true
+  } else if not grammar.is_empty() {
+    name.adjective = Frozen.of(read_adjective(grammar, name.epithet))
+  }
+
+  name
 }
 
 // Returns the text as it looks, with single spaces. What the curator can't see mustn't decide
@@ -124,6 +134,10 @@ fn cell(sheet: Sheet, column: Str) -> Text {
   text
 }
 
+fn optional_cell(sheet: Sheet, column: Str) -> Text {
+  if sheet.headings.has(column) { cell(sheet, column) } else { "" }
+}
+
 fn refusal(column: Str, text: Str, expected: Str) -> BadRow {
   found = if text.is_empty() { "empty" } else { "\"{text}\"" }
   BadRow { message: "{column} is {found}, but should be {expected}" }
@@ -138,9 +152,11 @@ fn read_genus(sheet: Sheet, column: Str) -> Text {
   text[..1].upper_ascii() + text[1..].lower_ascii()
 }
 
+fn is_epithet(text: Str) -> Bool { text.split('-').all(word => is_latin_word(word)) }
+
 fn read_epithet(sheet: Sheet) -> Text {
   text = cell(sheet, "epithet")
-  if not text.split('-').all(word => is_latin_word(word)) {
+  if not is_epithet(text) {
     fail refusal("epithet", text, "one word of the letters a to z, such as leo or c-album")
   }
 
@@ -163,12 +179,33 @@ fn read_date(sheet: Sheet) -> dates.Published {
 
 fn read_ruling(sheet: Sheet) -> Ruling? {
   text = cell(sheet, "ruling")
-  if text.is_empty() and read_ruling_source(sheet).is_empty() { return none }
+  if text.is_empty() and optional_cell(sheet, "ruling_source").is_empty() { return none }
   ruling = Ruling.from_name(text.lower_ascii())
     else fail refusal("ruling", text, "suppressed or protected, if there's a ruling on this name")
   ruling
 }
 
-fn read_ruling_source(sheet: Sheet) -> Text {
-  if sheet.headings.has(source_column) { cell(sheet, source_column) } else { "" }
+fn read_adjective(grammar: Str, epithet: Str) -> Adjective {
+  if grammar.equals_no_case_ascii("adjective") {
+    return adjectives.regular(epithet) else fail BadRow {
+      message: "grammar is \"{grammar}\", but the ending of {epithet} doesn't show how it changes,"
+        + " so give the three forms, like niger/nigra/nigrum",
+    }
+  }
+
+  forms = grammar.split('/').map(form => form.lower_ascii())
+  if forms.size != 3 or not forms.all(form => is_epithet(form)) {
+    fail refusal(
+      "grammar",
+      grammar,
+      "adjective, invariable, three forms like niger/nigra/nigrum, or empty",
+    )
+  }
+
+  adjective = Adjective(forms[0], forms[1], forms[2])
+  if not adjective.has(epithet) {
+    fail refusal("grammar", grammar, "three forms that include this row's epithet, {epithet}")
+  }
+
+  adjective
 }

@@ -399,3 +399,60 @@ test "rows are refused in all of their orders, or in none" {
     expect refused.is_empty() or refused == orders
   }
 }
+
+const with_grammar = "epithet,grammar,species_id,original_genus,author,date,current_genus,ruling\n"
+
+fn row_with_grammar(epithet: Str, grammar: Str) -> Text {
+  "{with_grammar}{epithet},{grammar},,Aus,Smith,1758,Aus,\n"
+}
+
+test "grammar is read whatever its capitals, hyphens and invisible characters" {
+  grammar = each(" Adjective ", "adjec\u{ad}tive", "ALBUS/a-lba/Al-bum")
+  found = parse(row_with_grammar("Al-ba", grammar))[0]
+  expect found.adjective == Frozen.of(Adjective("albus", "alba", "album"))
+  expect not found.is_invariable
+}
+
+test "an invariable row gives no adjective, and nor does an empty cell" {
+  grammar = each("Invariable", " ")
+  found = parse(row_with_grammar("alba", grammar))[0]
+  expect found.adjective is none
+  expect found.is_invariable == (grammar == "Invariable")
+}
+
+test "an adjective whose ending doesn't give its forms is asked for them" {
+  expect mistakes_in(row_with_grammar("nigra", "adjective")) == [
+    `2: grammar is "adjective", but the ending of nigra doesn't show how it changes, so give the`
+      + " three forms, like niger/nigra/nigrum",
+  ]
+}
+
+test "three forms have to include the row's own" {
+  expect mistakes_in(row_with_grammar("nigra", "ruber/rubra/rubrum")) == [
+    `2: grammar is "ruber/rubra/rubrum", but should be three forms that include this row's`
+      + " epithet, nigra",
+  ]
+}
+
+test "any other grammar is a bad cell" {
+  grammar = each(
+    "noun",
+    "nigra",
+    "adjec-tive",
+    "niger/nigra",
+    "niger/nigra/",
+    "niger/nigra/nigrum/nigri",
+    "niger /nigra/nigrum",
+    "niger-/nigra/nigrum",
+    "niger/nigra/nigrüm",
+  )
+
+  expect mistakes_in(row_with_grammar("nigra", grammar)) == [
+    "2: grammar is \"{grammar}\", but should be adjective, invariable, three forms like"
+      + " niger/nigra/nigrum, or empty",
+  ]
+}
+
+test "the grammar column can't be there twice" {
+  expect mistakes_in("Grammar,{with_grammar}") == ["1: two columns have the same name"]
+}
