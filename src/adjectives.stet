@@ -13,10 +13,9 @@ pub fn Adjective.new(masculine: Str, feminine: Str, neuter: Str) -> Adjective {
   }
 }
 
-pub fn Adjective.has(self, epithet: Str) -> Bool {
-  letters = epithet.replace("-", "")
-  letters == @masculine or letters == @feminine or letters == @neuter
-}
+pub fn Adjective.forms(self) -> List<Text> { [@masculine, @feminine, @neuter] }
+
+pub fn Adjective.has(self, epithet: Str) -> Bool { @forms().has(epithet.replace("-", "")) }
 
 // Returns none if the ending doesn't show what the other forms are.
 pub fn regular(epithet: Str) -> Adjective? {

@@ -262,6 +262,22 @@ test "but species and their names are listed by their printed spellings" {
   ]
 }
 
+const header_with_grammar =
+  "species_id,original_genus,epithet,author,date,current_genus,ruling,genus_gender,grammar\n"
+
+fn checklist_with_grammar(rows: [Text]) -> Text {
+  checklist_text(header_with_grammar + rows.join("\n"))
+}
+
+test "two forms of an adjective are homonyms" {
+  text = checklist_with_grammar([
+    "a,Aus,albus,Smith,1800,Aus,,,adjective",
+    "b,Aus,alba,Jones,1810,Aus,,,{each("", "adjective", "invariable")}",
+  ])
+
+  expect text.contains("  = Aus alba Jones, 1810\n      Homonym of Aus albus Smith, 1800, which")
+}
+
 // Returns none if the records are refused.
 fn outcome_of(rows: [Text]) -> Text? {
   checklist_text(model.header + rows.join("\n")) catch records.Rejected { .. } { return none }

@@ -31,8 +31,10 @@ pub data Name {
   is_invariable: Bool = false,
 }
 
-// Two epithets are identical if they differ only by hyphens.
-pub fn Name.epithet_key(self) -> Text { @epithet.replace("-", "") }
+// Two epithets are identical if they differ only by hyphens, or are forms of one adjective.
+pub fn Name.epithet_key(self) -> Text {
+  if @adjective is some(adjective) { adjective.masculine } else { @epithet.replace("-", "") }
+}
 
 pub fn Name.is_suppressed(self) -> Bool { @ruling == :suppressed }
 

@@ -3,10 +3,12 @@ import csv
 import unicode
 import ./adjectives { Adjective }
 import ./dates
+import ./lexicon
 import ./names { Author, Name, Ruling }
 import ./register { BadRow, Register }
 import ./rules
 
+pub data Record { line: Int, name: Name }
 pub data Mistake { line: Int, message: Text }
 
 // The records can't be used. This holds every mistake that was found, and not just the first.
@@ -26,14 +28,37 @@ pub fn parse(text: Str) -> List<Name> {
   claim if succeeds { rules.is_catalog(result) }
   claim terminates
 
-  var known = Register(), mistakes = List<Mistake>()
+  // No two rows can be compared until all are read, since the last may give their adjective.
+  var mistakes = List<Mistake>()
+  var rows = read_rows(text, edit mistakes)
+  mistakes.append(lexicon.share(edit rows))
+
+  var known = Register()
+  for row in take rows {
+    Record { line, name } = take row
+    known.add(name, line) catch BadRow { message } { mistakes.push(Mistake { line, message }) }
+  }
+
+  if not mistakes.is_empty() {
+    // A row is reported for the first mistake that was found in it.
+    mistakes.sort_by(mistake => mistake.line)
+    mistakes.dedup_by(mistake => mistake.line)
+    fail Rejected { mistakes }
+  }
+
+  known.into_names()
+}
+
+// Returns the rows that have no bad cell.
+fn read_rows(text: Str, edit mistakes: List<Mistake>) -> List<Record> {
+  var rows = List<Record>()
   {
     var sheet = open(text)
     while sheet.next() {
       decreases sheet.reader.remaining().size
 
       line = sheet.reader.line
-      known.add(read_name(sheet), line) catch BadRow { message } {
+      rows.push(Record { line, name: read_name(sheet) }) catch BadRow { message } {
         mistakes.push(Mistake { line, message })
       }
     }
@@ -42,8 +67,7 @@ pub fn parse(text: Str) -> List<Name> {
     mistakes.push(Mistake { line, message: "{kind.message()}" })
   }
 
-  if not mistakes.is_empty() { fail Rejected { mistakes } }
-  known.into_names()
+  rows
 }
 
 fn open(text: Str) -> Sheet {

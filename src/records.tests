@@ -1,15 +1,7 @@
 import random
-import ./samples { name }
+import ./samples { mistakes_in, name }
 
 const header = "species_id,original_genus,epithet,author,date,current_genus,ruling\n"
-
-fn mistakes_in(text: Str) -> List<Text> {
-  _ = parse(text) catch Rejected { mistakes } {
-    return mistakes.map(mistake => "{mistake.line}: {mistake.message}")
-  }
-
-  []
-}
 
 test "a row is read as a name, whatever its capitals and spaces" {
   expect parse(header + ", FELIS ,Leo,\u{a0}Smith ,1758,panthera,\n")

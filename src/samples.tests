@@ -1,6 +1,7 @@
-// Short ways for tests to make names.
+// Short ways for tests to make names, and to see why records are refused.
 import ./dates
 import ./names { Name }
+import ./records
 
 // Makes a name by Smith. The genus is "Aus", or "Aus>Bus" for a name that has moved to Bus.
 pub fn name(genus: Str, epithet: Str, date: Str, species: Int = 1) -> Name {
@@ -21,3 +22,11 @@ pub fn name(genus: Str, epithet: Str, date: Str, species: Int = 1) -> Name {
 pub fn protected(plain: Name) -> Name { Name { ..plain, ruling: :protected } }
 
 pub fn suppressed(plain: Name) -> Name { Name { ..plain, ruling: :suppressed } }
+
+pub fn mistakes_in(text: Str) -> List<Text> {
+  _ = records.parse(text) catch records.Rejected { mistakes } {
+    return mistakes.map(mistake => "{mistake.line}: {mistake.message}")
+  }
+
+  []
+}
