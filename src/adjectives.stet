@@ -1,5 +1,7 @@
 // Epithets that are adjectives, and so have a form for each gender.
 
+pub type Gender = masculine | feminine | neuter
+
 // Hyphens make no difference to an adjective, so its forms are kept without them.
 pub type Form = Text where not it.bytes.has('-')
 
@@ -10,6 +12,14 @@ pub fn Adjective.new(masculine: Str, feminine: Str, neuter: Str) -> Adjective {
     masculine: masculine.replace("-", ""),
     feminine: feminine.replace("-", ""),
     neuter: neuter.replace("-", ""),
+  }
+}
+
+pub fn Adjective.form(self, gender: Gender) -> Form {
+  match gender {
+    :masculine => @masculine
+    :feminine => @feminine
+    :neuter => @neuter
   }
 }
 
@@ -38,4 +48,15 @@ fn stem_of(letters: Str, endings: [Str]) -> Text? {
   }
 
   none
+}
+
+// Gives the form the epithet's hyphens, each after as many letters, if a letter still follows.
+pub fn hyphenate(form: Form, epithet: Str) -> Text {
+  var spelling = ""
+  for letter in form.chars {
+    if epithet.get(spelling.size) == '-' { spelling.push('-') }
+    spelling.push_char(letter)
+  }
+
+  spelling
 }

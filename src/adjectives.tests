@@ -16,3 +16,10 @@ test "a hyphen doesn't hide an ending" {
   expect regular("al-bu-s") == Adjective("albus", "alba", "album")
   expect regular(each("maria-e", "nigr-a", "nigr-um")) is none
 }
+
+test hyphenate {
+  "albonotatus", "albo-notata" => "albo-notatus"
+  "albus", "a-l-b-a"           => "a-l-b-us"
+  "alba", "alb-u-s"            => "alb-a"
+  "album", "albu-s"            => "albu-m"
+}

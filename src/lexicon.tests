@@ -77,3 +77,22 @@ test "mistakes of all kinds are in the order of their lines, with one for each r
       "7: a row has a different number of cells than the header",
     ]
 }
+
+test "a gender reaches each row of its current genus, and no other" {
+  rows = [
+    ",Cus,primus,Smith,1800,Aus,,,",
+    ",Bus,secundus,Smith,1800,AUS,,feminine,",
+    ",Aus,tertius,Smith,1800,Bus,,,",
+  ]
+
+  expect records.parse(header + rows.join("\n")).map(name => name.gender)
+    == [:feminine, :feminine, none]
+}
+
+test "a genus can't have two genders" {
+  expect mistakes_of([
+    "a,Aus,albus,Smith,1800,Aus,,masculine,",
+    "b,Bus,rufa,Jones,1810,Aus,,feminine,",
+    "c,Bus,niger,Jones,1810,Aus,,masculine,",
+  ]) == ["3: genus_gender is feminine, but line 2 makes Aus masculine"]
+}

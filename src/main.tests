@@ -278,6 +278,125 @@ test "two forms of an adjective are homonyms" {
   expect text.contains("  = Aus alba Jones, 1810\n      Homonym of Aus albus Smith, 1800, which")
 }
 
+test "an adjective takes the gender of its current genus" {
+  text = checklist_with_grammar([
+    "marten,Mustela,americanus,Turton,1806,Martes,,feminine,adjective",
+    "cheetah,Felis,guttata,Hermann,1804,Acinonyx,,,Adjective",
+    "cheetah,Felis,jubata,Schreber,1775,Acinonyx,,Masculine,adjective",
+    "tern,Sterna,nigra,Linnaeus,1758,Chlidonias,,masculine,niger/nigra/nigrum",
+    "martin,Hirundo,urbica,Linnaeus,1758,Delichon,,neuter,adjective",
+    "stonechat,Motacilla,torquata,Linnaeus,1766,Saxicola,,,adjective",
+    "whinchat,Motacilla,rubetra,Linnaeus,1758,Saxicola,,masculine,",
+  ])
+
+  expect text == """
+    Acinonyx jubatus (Schreber, 1775)
+        Described as Felis jubata.
+        Accepted: its oldest usable name.
+      = Acinonyx guttatus (Hermann, 1804), described as Felis guttata
+          Synonym of Acinonyx jubatus (Schreber, 1775), which is older: 1775 against 1804.
+
+    Chlidonias niger (Linnaeus, 1758)
+        Described as Sterna nigra.
+        Accepted: its only name.
+
+    Delichon urbicum (Linnaeus, 1758)
+        Described as Hirundo urbica.
+        Accepted: its only name.
+
+    Martes americana (Turton, 1806)
+        Described as Mustela americanus.
+        Accepted: its only name.
+
+    Saxicola rubetra (Linnaeus, 1758)
+        Described as Motacilla rubetra.
+        Accepted: its only name.
+
+    Saxicola torquatus (Linnaeus, 1766)
+        Described as Motacilla torquata.
+        Accepted: its only name.
+
+    6 species from 7 names: 6 accepted, 0 undecided, 0 needing a new name.
+
+    """
+}
+
+test "each name agrees with its own genus, and species are in the order of their headings" {
+  text = checklist_with_grammar([
+    "a,Aus,alba,Smith,1800,Aus,,,",
+    "b,Bus,album,Jones,1820,Aus,,,",
+    "b,Bus,viride,Gray,1840,Aus,,masculine,adjective",
+    "d,Aus,albipes,Novak,1850,Aus,,,",
+    "c,Aus,albus,Brandt,1830,Bus,,neuter,adjective",
+  ])
+
+  expect text == """
+    Aus albipes Novak, 1850
+        Accepted: its only name.
+
+    Aus albus Smith, 1800
+        Described as Aus alba.
+        Accepted: its only name.
+
+    Aus viridis (Gray, 1840)
+        Described as Bus viride.
+        Accepted: its oldest usable name.
+      = Aus albus (Jones, 1820), described as Bus album
+          Homonym of Aus albus Smith, 1800, which is older: 1800 against 1820.
+          That's another species, and both now sit in Aus.
+
+    Bus sp. [c]: NEEDS A NEW NAME
+        None of its names is usable.
+      = Bus album (Brandt, 1830), described as Aus albus
+          Homonym of Aus albus Smith, 1800, which is older: 1800 against 1830.
+          That's another species, and both were described in Aus.
+
+    4 species from 5 names: 3 accepted, 0 undecided, 1 needing a new name.
+    For your attention:
+      Bus sp. [c]: NEEDS A NEW NAME
+
+    """
+}
+
+test "an invariable row and a label keep their spelling, and an adjective keeps its hyphens" {
+  text = checklist_with_grammar([
+    "a,Bus,marina,Smith,1800,Aus,,masculine,invariable",
+    "a,Aus,albo-notata,Jones,1810,Aus,,,",
+    "b,Cus,marinus,Gray,1820,Dus,,neuter,adjective",
+    "b,Cus,albonotatus,Brandt,1830,Dus,protected,,adjective",
+    ",Eus,marinum,Novak,1840,Aus,,,",
+    "f,Fus,marina,Lund,1850,Fus,,,invariable",
+  ])
+
+  expect text == """
+    Aus marina (Smith, 1800)
+        Described as Bus marina.
+        Accepted: its oldest usable name.
+      = Aus albo-notatus Jones, 1810, described as Aus albo-notata
+          Synonym of Aus marina (Smith, 1800), which is older: 1800 against 1810.
+
+    Aus sp. [marinum]: NEEDS A NEW NAME
+        None of its names is usable.
+      = Aus marinus (Novak, 1840), described as Eus marinum
+          Homonym of Aus marina (Smith, 1800), which is older: 1800 against 1840.
+          That's another species, and both now sit in Aus.
+
+    Dus albonotatum (Brandt, 1830)
+        Described as Cus albonotatus.
+        Accepted: protected by a ruling.
+      = Dus marinum (Gray, 1820), described as Cus marinus
+          Synonym of Dus albonotatum (Brandt, 1830), which is protected by a ruling.
+
+    Fus marina Lund, 1850
+        Accepted: its only name.
+
+    4 species from 6 names: 3 accepted, 0 undecided, 1 needing a new name.
+    For your attention:
+      Aus sp. [marinum]: NEEDS A NEW NAME
+
+    """
+}
+
 // Returns none if the records are refused.
 fn outcome_of(rows: [Text]) -> Text? {
   checklist_text(model.header + rows.join("\n")) catch records.Rejected { .. } { return none }

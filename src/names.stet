@@ -1,6 +1,6 @@
 // A published name, and how it's cited.
 import unicode
-import ./adjectives { Adjective }
+import ./adjectives { Adjective, Gender }
 import ./dates { Published }
 import ./rules
 
@@ -19,7 +19,7 @@ pub type Ruling = suppressed | protected
 pub data Name {
   species: Int,      // Names with the same number are judged to mean the same species.
   species_id: Text,  // This is the curator's label for that species, and may be empty.
-  epithet: Text,     // This is as it's printed. Compare epithets by `epithet_key`.
+  epithet: Text,     // This is as its row has it. Compare epithets by `epithet_key`.
   author: Author,
   published: Published,
   original_genus: Text,
@@ -29,6 +29,7 @@ pub data Name {
   adjective: Frozen<Adjective>? = none,  // The epithet is spelled like one of this one's forms.
   // The epithet never changes, even if it's spelled like an adjective.
   is_invariable: Bool = false,
+  gender: Gender? = none,  // This is the gender of its current genus.
 }
 
 // Two epithets are identical if they differ only by hyphens, or are forms of one adjective.
@@ -60,8 +61,17 @@ pub fn Name.authorship(self) -> Text {
   if @has_moved() { "({@author}, {year})" } else { "{@author}, {year}" }
 }
 
+// An adjective agrees with the genus where its species sits now.
+pub fn Name.cited_epithet(self) -> Text {
+  if @adjective is some(adjective) and not @is_invariable and @gender is some(gender) {
+    adjectives.hyphenate(adjective.form(gender), @epithet)
+  } else {
+    @epithet
+  }
+}
+
 // Every name is cited in the genus where its species sits now, even one that lost.
-pub fn Name.citation(self) -> Text { "{@current_genus} {@epithet} {@authorship()}" }
+pub fn Name.citation(self) -> Text { "{@current_genus} {@cited_epithet()} {@authorship()}" }
 
 // Puts names oldest first, in an order that owes nothing to the order of the records.
 pub fn sort(edit names: List<Name>) {

@@ -1,7 +1,7 @@
 // Reads the curator's records, which are CSV with a row for each name.
 import csv
 import unicode
-import ./adjectives { Adjective }
+import ./adjectives { Adjective, Gender }
 import ./dates
 import ./lexicon
 import ./names { Author, Name, Ruling }
@@ -19,7 +19,7 @@ const required_columns: List<Text> = [
   "species_id", "original_genus", "epithet", "author", "date", "current_genus", "ruling",
 ]
 
-const optional_columns: List<Text> = ["ruling_source", "grammar"]
+const optional_columns: List<Text> = ["ruling_source", "genus_gender", "grammar"]
 
 // This keeps the headings itself, since `csv.named_reader` won't let unused columns share one.
 type Sheet { reader: csv.Reader, headings: List<Text> }
@@ -123,6 +123,7 @@ fn read_name(sheet: Sheet) -> Name {
     current_genus: read_genus(sheet, "current_genus"),
     ruling: read_ruling(sheet),
     ruling_source: optional_cell(sheet, "ruling_source"),
+    gender: read_gender(sheet),
   }
 
   grammar = optional_cell(sheet, "grammar")
@@ -207,6 +208,14 @@ fn read_ruling(sheet: Sheet) -> Ruling? {
   ruling = Ruling.from_name(text.lower_ascii())
     else fail refusal("ruling", text, "suppressed or protected, if there's a ruling on this name")
   ruling
+}
+
+fn read_gender(sheet: Sheet) -> Gender? {
+  text = optional_cell(sheet, "genus_gender")
+  if text.is_empty() { return none }
+  gender = Gender.from_name(text.lower_ascii())
+    else fail refusal("genus_gender", text, "masculine, feminine, neuter or empty")
+  gender
 }
 
 fn read_adjective(grammar: Str, epithet: Str) -> Adjective {

@@ -445,6 +445,14 @@ test "any other grammar is a bad cell" {
   ]
 }
 
-test "the grammar column can't be there twice" {
-  expect mistakes_in("Grammar,{with_grammar}") == ["1: two columns have the same name"]
+test "a gender is read whatever its capitals, and anything else is a bad cell" {
+  start = "Genus gender,{header}"
+  expect parse("{start} NEUTER\u{200b},,Aus,bus,Smith,1758,Aus,")[0].gender == :neuter
+  expect mistakes_in("{start}m,,Aus,bus,Smith,1758,Aus,")
+    == [`2: genus_gender is "m", but should be masculine, feminine, neuter or empty`]
+}
+
+test "neither grammar nor genus_gender can be there twice" {
+  twice = each("Grammar,grammar", "Genus gender,genus_gender")
+  expect mistakes_in("{twice},{header}") == ["1: two columns have the same name"]
 }

@@ -23,10 +23,7 @@ fn section(entry: Entry) -> Text {
   var text = "{heading(entry)}\n"
   match entry.species.verdict {
     :accepted(name) => {
-      if name.has_moved() {
-        text.add("    Described as {name.original_genus} {name.epithet}.\n")
-      }
-
+      if described_as(name) is some(original) { text.add("    Described as {original}.\n") }
       text.add("    Accepted: {why_accepted(name, entry)}.\n")
     }
     :undecided(contenders) => {
@@ -57,8 +54,14 @@ fn placeholder(name: Name) -> Text {
   "{name.current_genus} sp. [{label}]"
 }
 
+// Returns none if the name is cited just as it was described.
+fn described_as(name: Name) -> Text? {
+  if not name.has_moved() and name.cited_epithet() == name.epithet { return none }
+  "{name.original_genus} {name.epithet}"
+}
+
 fn listing(mark: Char, name: Name, reasons: [Text]) -> Text {
-  origin = if name.has_moved() { ", described as {name.original_genus} {name.epithet}" } else { "" }
+  origin = if described_as(name) is some(original) { ", described as {original}" } else { "" }
   var text = "  {mark} {name.citation()}{origin}\n"
   for reason in reasons { text.add("      {reason}\n") }
   text
