@@ -30,7 +30,7 @@ fn read_input(options: Options) -> List<u8> {
 fn checklist_text(input: Str) -> Text {
   var all_names = records.parse(input)
   names.sort(edit all_names)
-  report.render(checklist.build(all_names))
+  report.render(checklist.build(all_names), all_names)
 }
 
 fn main() -> u8 {

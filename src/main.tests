@@ -397,6 +397,47 @@ test "an invariable row and a label keep their spelling, and an adjective keeps 
     """
 }
 
+test "a genus that has an adjective but no gender is named at the end" {
+  text = checklist_with_grammar([
+    "a,Bus,rubra,Smith,1850,Bus,,,",
+    "b,Bus,ruber,Jones,1850-06,Bus,,,",
+    "c,Aus,albus,Gray,1800,Aus,,,",
+    "d,Aus,alba,Brandt,1810,Aus,,,",
+    "d,Cus,rubrum,Novak,1820,Aus,,,ruber/rubra/rubrum",
+  ])
+
+  expect text == """
+    Aus alba Brandt, 1810
+        Accepted: its oldest usable name.
+      = Aus rubrum (Novak, 1820), described as Cus rubrum
+          Synonym of Aus alba Brandt, 1810, which is older: 1810 against 1820.
+
+    Aus albus Gray, 1800
+        Accepted: its only name.
+
+    Bus sp. [a]: UNDECIDED
+        The dates are too vague to settle this. It needs closer dates or a ruling.
+      ? Bus rubra Smith, 1850
+          In contention: dated 1850.
+          Possibly a junior homonym of Bus ruber Jones, 1850, dated 1850-06.
+          That's another species, and both were described in Bus.
+
+    Bus sp. [b]: UNDECIDED
+        The dates are too vague to settle this. It needs closer dates or a ruling.
+      ? Bus ruber Jones, 1850
+          In contention: dated 1850-06.
+          Possibly a junior homonym of Bus rubra Smith, 1850, dated 1850.
+          That's another species, and both were described in Bus.
+
+    4 species from 5 names: 2 accepted, 2 undecided, 0 needing a new name.
+    For your attention:
+      Bus sp. [a]: UNDECIDED
+      Bus sp. [b]: UNDECIDED
+    Endings not checked, since no gender is given for: Aus, Bus.
+
+    """
+}
+
 // Returns none if the records are refused.
 fn outcome_of(rows: [Text]) -> Text? {
   checklist_text(model.header + rows.join("\n")) catch records.Rejected { .. } { return none }
