@@ -123,7 +123,7 @@ test "a citation has just the date's year, and parentheses around it only if the
   year = each("", ", 1801", " 1801a", " (1801)", "1801", ", [1801]: 12", "，１８０１")
   (left, right) = each(("", ""), ("(", ")"), ("（", "）"), ("﹙", "﹚"))
   home = each("Aus", "Bus")
-  outcome = outcome_of([",Aus,bus,\"{left}{author}{year}{right}\",1758,{home},,"])
+  outcome = outcome_of([",Aus,bus,\"{left}{author}{year}{right}\",1758,{home},,,,"])
   expect (outcome is none) == (year != "" or left != "")
   if outcome is some(text) {
     expect text.lines()[0]
@@ -452,29 +452,48 @@ fn expect_agreement(world: World) {
 
 test "the checklist agrees with every history that the dates allow" (world: World) {
   expect_agreement(world)
+  expect_agreement(world.without_grammar())
 }
 
 // Generated worlds are often small, and it takes several names for one clash to bear on another.
+fn crowded_world(edit rng: random.Rng) -> World {
+  rows = List.filled_by(5, _ => model.Row {
+    taxon: Taxon.all[rng.below(3)],
+    has_id: rng.below(8) > 0,
+    original: model.Genus.all[rng.below(2)],
+    epithet: model.Epithet.all[rng.below(2)],
+    hyphen: model.Hyphen.all[rng.below(3)],
+    author: rng.below(3),
+    when: model.When.all[rng.below(model.When.all.size)],
+    ruling: if rng.below(2) == 0 { :no_ruling } else { model.Ruling.all[rng.below(3)] },
+    opinion: if rng.below(2) == 0 { none } else { u8(rng.below(100)) },
+  })
+
+  World { rows, homes: [:aus, model.Genus.all[rng.below(2)], :bus] }
+}
+
 test "and so do 4,400 crowded worlds" {
   set_time_limit(120s)
   var rng = random.new(1758)
-  for _ in 0..4400 {
-    var rows = List<model.Row>()
-    for _ in 0..5 {
-      rows.push(model.Row {
-        taxon: Taxon.all[rng.below(3)],
-        has_id: rng.below(8) > 0,
-        original: model.Genus.all[rng.below(2)],
-        epithet: model.Epithet.all[rng.below(2)],
-        hyphen: model.Hyphen.all[rng.below(3)],
-        author: rng.below(3),
-        when: model.When.all[rng.below(model.When.all.size)],
-        ruling: if rng.below(2) == 0 { :no_ruling } else { model.Ruling.all[rng.below(3)] },
-        opinion: if rng.below(2) == 0 { none } else { u8(rng.below(100)) },
-      })
-    }
+  for _ in 0..4400 { expect_agreement(crowded_world(edit rng)) }
+}
 
-    expect_agreement(World { rows, homes: [:aus, model.Genus.all[rng.below(2)], :bus] })
+test "and 3,000 more with adjectives and genders" {
+  set_time_limit(120s)
+  var rng = random.new(1775)
+  for _ in 0..3000 {
+    world = crowded_world(edit rng)
+
+    // Most cells are left empty, or most worlds would be refused for a disagreement.
+    rows = world.rows.map(row => model.Row {
+      ..row,
+      hyphen: model.Hyphen.all[rng.below(4)],
+      ending: model.Gender.all[rng.below(3)],
+      grammar: if rng.below(3) == 0 { :unsaid } else { model.Grammar.all[rng.below(4)] },
+      genus_gender: if rng.below(4) > 0 { none } else { model.Gender.all[rng.below(3)] },
+    })
+
+    expect_agreement(World { rows, homes: world.homes })
   }
 }
 
@@ -494,6 +513,7 @@ test "and so does every pair of identical names" {
 }
 
 test "the order of the rows makes no difference" (world: World) {
-  rows = world.csv_rows()
-  expect outcome_of(rows.reversed()) == outcome_of(rows)
+  for rows in [world.csv_rows(), world.without_grammar().csv_rows()] {
+    expect outcome_of(rows.reversed()) == outcome_of(rows)
+  }
 }

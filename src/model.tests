@@ -5,9 +5,28 @@
 
 pub type Genus = aus | bus
 pub type Epithet = albus | niger
-pub type Hyphen = no_hyphen | after_one | after_two
+pub type Gender = masculine | feminine | neuter
 pub type Taxon = one | two | three
 pub type Ruling = no_ruling | suppressed | protected
+
+// `backward` gives the forms from neuter to masculine, which makes them another adjective.
+pub type Grammar = unsaid | adjective | backward | invariable
+
+table form_of(epithet: Epithet, gender: Gender) -> Str {
+  :albus | :masculine => "albus"
+  :albus | :feminine  => "alba"
+  :albus | :neuter    => "album"
+  :niger | :masculine => "niger"
+  :niger | :feminine  => "nigra"
+  :niger | :neuter    => "nigrum"
+}
+
+pub table Hyphen | letters_before: Int {
+  no_hyphen      | 0
+  after_one      | 1
+  after_two      | 2
+  after_four     | 4
+}
 
 // `from` and `to` number the days in order, and only their order matters.
 pub table When | written: Str | cited: Str | from: Int | to: Int | first_year: Int
@@ -32,7 +51,10 @@ pub data Row {
   author: Author,
   when: When,
   ruling: Ruling,
-  opinion: u8? = none,  // This is the ruling's source, if there's a ruling.
+  opinion: u8? = none,          // This is the ruling's source, if there's a ruling.
+  ending: Gender = :masculine,  // This says which form of the epithet the row has.
+  grammar: Grammar = :unsaid,
+  genus_gender: Gender? = none,
 }
 
 // `homes` has each taxon's current genus.
@@ -42,15 +64,68 @@ pub fn Genus.text(self) -> Str {
   if self == :aus { "Aus" } else { "Bus" }
 }
 
-fn Row.spelling(self) -> Text {
-  letters = @epithet.name
-  at = Int(@hyphen)
-  if at == 0 { letters } else { "{letters[..at]}-{letters[at..]}" }
+fn Row.spelling(self) -> Text { @spelling_as(@ending) }
+
+// A hyphen needs a letter after it, both in the row's own form and in this one.
+fn Row.spelling_as(self, ending: Gender) -> Text {
+  letters = form_of(@epithet, ending)
+  at = @hyphen.letters_before
+  has_hyphen = 0 < at < min(letters.size, form_of(@epithet, @ending).size)
+  if has_hyphen { "{letters[..at]}-{letters[at..]}" } else { letters }
+}
+
+fn Row.grammar_cell(self) -> Text {
+  forms = Gender.all.map(gender => form_of(@epithet, gender))
+  match @grammar {
+    :unsaid => ""
+    :adjective => if @epithet == :albus { "adjective" } else { forms.join("/") }
+    :backward => forms.reversed().join("/")
+    :invariable => "invariable"
+  }
+}
+
+// Here each epithet has one ending, and no row gives a gender or any grammar.
+pub fn World.without_grammar(self) -> World {
+  rows = @rows.map(row => Row { ..row, ending: :masculine, grammar: :unsaid, genus_gender: none })
+  World { rows, homes: @homes }
+}
+
+// Some row says this of row i's epithet.
+fn World.says(self, i: Int, grammar: Grammar) -> Bool {
+  @rows.any(row => row.epithet == @rows[i].epithet and row.grammar == grammar)
+}
+
+fn World.is_a_form(self, i: Int) -> Bool { @says(i, :adjective) or @says(i, :backward) }
+
+pub fn World.has_adjective(self, i: Int) -> Bool {
+  @is_a_form(i) and @rows[i].grammar != :invariable
+}
+
+fn World.share_epithet(self, a: Int, b: Int) -> Bool {
+  @rows[a].epithet == @rows[b].epithet and (@rows[a].ending == @rows[b].ending or @is_a_form(a))
+}
+
+// Returns each gender that's given for row i's current genus.
+pub fn World.genders(self, i: Int) -> List<Gender> {
+  var found = List<Gender>()
+  for other, row in @rows {
+    if @home(other) == @home(i) and row.genus_gender is some(gender) { found.push_unique(gender) }
+  }
+
+  found
+}
+
+fn World.cited_ending(self, i: Int) -> Gender {
+  if not @has_adjective(i) { return @rows[i].ending }
+  gender = @genders(i).first() else return @rows[i].ending
+  if @says(i, :backward) { Gender.all[2 - Int(gender)] } else { gender }
 }
 
 pub fn World.home(self, i: Int) -> Genus { @homes[Int(@rows[i].taxon)] }
 
-pub fn World.has_moved(self, i: Int) -> Bool { @rows[i].original != @home(i) }
+pub fn World.has_changed(self, i: Int) -> Bool {
+  @rows[i].original != @home(i) or @cited_ending(i) != @rows[i].ending
+}
 
 pub fn World.is_protected(self, i: Int) -> Bool { @rows[i].ruling == :protected }
 
@@ -62,11 +137,13 @@ pub fn World.is_same_species(self, a: Int, b: Int) -> Bool {
 pub fn World.is_refused(self) -> Bool {
   rows = List.filled_by(@rows.size, i => i)
   rows.any(a => rows.any(b => a != b and (@is_repeat(a, b) or @escapes_ruling(a, b))))
+    or rows.any(i => @genders(i).size > 1 or (@says(i, :adjective) and @says(i, :backward)))
 }
 
 fn World.is_repeat(self, a: Int, b: Int) -> Bool {
   (one, other) = (@rows[a], @rows[b])
-  (one.original, one.epithet, one.author) == (other.original, other.epithet, other.author)
+  (one.original, one.author) == (other.original, other.author)
+    and @share_epithet(a, b)
     and max(one.when.from, other.when.from) <= min(one.when.to, other.when.to)
     and (not one.has_id or not other.has_id or one.taxon == other.taxon)
 }
@@ -75,7 +152,8 @@ fn World.escapes_ruling(self, a: Int, b: Int) -> Bool {
   (one, other) = (@rows[a], @rows[b])
   are_two_species = one.has_id and other.has_id and one.taxon != other.taxon
   (one.ruling, other.ruling) == (:no_ruling, :suppressed)
-    and (one.original, one.epithet) == (other.original, other.epithet)
+    and one.original == other.original
+    and @share_epithet(a, b)
     and max(one.when.first_year, other.when.first_year)
       <= min(one.when.last_year, other.when.last_year)
     and not (are_two_species and one.author != other.author)
@@ -92,7 +170,8 @@ pub fn World.source(self, i: Int) -> Text {
 pub fn World.first_name(self, i: Int) -> Text { "{@rows[i].original.text()} {@rows[i].spelling()}" }
 
 pub const header =
-  "species_id,original_genus,epithet,author,date,current_genus,ruling,ruling_source\n"
+  "species_id,original_genus,epithet,author,date,current_genus,ruling,ruling_source,"
+    + "genus_gender,grammar\n"
 
 pub fn World.csv_rows(self) -> List<Text> {
   List.filled_by(@rows.size, i => {
@@ -100,8 +179,9 @@ pub fn World.csv_rows(self) -> List<Text> {
     id = if row.has_id { row.taxon.name } else { "" }
     ruling = if row.ruling == :no_ruling { "" } else { row.ruling.name }
     source = if row.ruling != :no_ruling and row.opinion is not none { @source(i) } else { "" }
+    gender = row.genus_gender?.name else ""
     "{id},{row.original.text()},{row.spelling()},Author{row.author},{row.when.written},"
-      + "{@home(i).text()},{ruling},{source}"
+      + "{@home(i).text()},{ruling},{source},{gender},{row.grammar_cell()}"
   })
 }
 
@@ -109,7 +189,7 @@ pub fn World.citation(self, i: Int) -> Text {
   row = @rows[i]
   plain = "Author{row.author}, {row.when.cited}"
   authorship = if row.original == @home(i) { plain } else { "({plain})" }
-  "{@home(i).text()} {row.spelling()} {authorship}"
+  "{@home(i).text()} {row.spelling_as(@cited_ending(i))} {authorship}"
 }
 
 // Returns every order of the rows, oldest first, that their dates allow.
@@ -137,9 +217,7 @@ fn World.beats(self, history: [Int], a: Int, b: Int) -> Bool {
 }
 
 fn World.are_rivals(self, a: Int, b: Int) -> Bool {
-  not @is_same_species(a, b)
-    and @rows[a].epithet == @rows[b].epithet
-    and @rows[a].ruling != :suppressed
+  not @is_same_species(a, b) and @share_epithet(a, b) and @rows[a].ruling != :suppressed
 }
 
 pub fn World.displaces_now(self, history: [Int], a: Int, b: Int) -> Bool {

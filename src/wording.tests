@@ -40,7 +40,7 @@ fn Wording.opening(self, i: Int) -> Text {
     "its oldest usable name"
   }
 
-  origin = if @world.has_moved(winner) {
+  origin = if @world.has_changed(winner) {
     "\n    Described as {@world.first_name(winner)}."
   } else {
     ""
@@ -52,7 +52,7 @@ fn Wording.opening(self, i: Int) -> Text {
 // Returns each way in which the name may be listed, with its species' heading above it.
 fn Wording.listings(self, i: Int) -> List<Text> {
   (mark, reasons) = if @may_win(i) { ('?', @doubts(i)) } else { ('=', @losses(i)) }
-  origin = if @world.has_moved(i) { ", described as {@world.first_name(i)}" } else { "" }
+  origin = if @world.has_changed(i) { ", described as {@world.first_name(i)}" } else { "" }
   above = "{@heading(i)}\n  {Char(mark)} {@world.citation(i)}{origin}\n      "
   reasons.map(reason => above + reason.replace("\n", "\n      "))
 }
@@ -139,6 +139,14 @@ fn Wording.summary(self, species: [Int]) -> Text {
   "{totals}For your attention:\n" + flagged.map(i => "  {@heading(i)}\n").sorted().join("")
 }
 
+fn Wording.last_line(self) -> Text {
+  unchecked = @rows().filter(i => @world.has_adjective(i) and @world.genders(i).is_empty())
+  if unchecked.is_empty() { return "" }
+  genera = model.Genus.all.filter(genus => unchecked.any(i => @world.home(i) == genus))
+  listed = genera.map(genus => "{genus.text()}").join(", ")
+  "Endings not checked, since no gender is given for: {listed}.\n"
+}
+
 // Each name has a listing of its own among those printed, though two may be cited alike.
 fn can_pair(printed: [Text], allowed: [List<Text>]) -> Bool {
   choices = allowed.first() else return printed.is_empty()
@@ -166,7 +174,7 @@ pub fn expect_true_of(world: World, checklist: Str) {
   rows = wording.rows()
   species = rows.filter(i => not rows[..i].any(earlier => world.is_same_species(earlier, i)))
   expect openings == species.map(i => wording.opening(i)).sorted()
-  expect summary == wording.summary(species)
+  expect summary == wording.summary(species) + wording.last_line()
 
   allowed = rows.filter(i => wording.accepted(i) != i).map(i => wording.listings(i))
   expect printed.filter(listing => not allowed.any(choices => choices.has(listing))) == []
