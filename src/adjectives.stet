@@ -1,4 +1,5 @@
 // Epithets that are adjectives, and so have a form for each gender.
+part proofs/adjectives
 
 pub type Gender = masculine | feminine | neuter
 
@@ -52,11 +53,16 @@ fn stem_of(letters: Str, endings: [Str]) -> Text? {
 
 // Gives the form the epithet's hyphens, each after as many letters, if a letter still follows.
 pub fn hyphenate(form: Form, epithet: Str) -> Text {
+  claim result.replace("-", "") == form
+
   var spelling = ""
   for letter in form.chars {
+    invariant letters_of(spelling.bytes) + _rest.bytes == form.bytes
+
     if epithet.get(spelling.size) == '-' { spelling.push('-') }
     spelling.push_char(letter)
   }
 
+  proof replace_leaves_the_letters(spelling.bytes)
   spelling
 }

@@ -68,7 +68,7 @@ pub spec fn Entry.agrees_with_every_history(self, names: [Name]) -> Bool {
 }
 
 pub fn build(names: [Name]) -> List<Entry> {
-  proved require rules.is_catalog(names)
+  proved require rules.is_catalog(names), rules.has_one_grammar(names)
 
   claim every entry in result {
     entry.has_right_verdict(names) and entry.has_true_reasons(names)
@@ -126,6 +126,16 @@ pub fn build(names: [Name]) -> List<Entry> {
     }
   }
 
+  // Nor under names that are printed alike, or under two forms of one adjective.
+  claim every i in 0..result.size, j in 0..i {
+    if result[i].species.verdict is :accepted(a)
+        and result[j].species.verdict is :accepted(b)
+        and a.current_genus == b.current_genus {
+      a.cited_epithet().replace("-", "") != b.cited_epithet().replace("-", "")
+        and not rules.are_forms_of_one_adjective(a, b, names)
+    }
+  }
+
   groups = group_by_species(names)
   var entries = List<Entry>()
   for at, group in groups {
@@ -137,6 +147,7 @@ pub fn build(names: [Name]) -> List<Entry> {
     entries.push(entry)
   }
 
+  proof accepted_names_stay_apart(entries, names)
   entries
 }
 

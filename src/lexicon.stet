@@ -2,24 +2,77 @@
 import ./adjectives { Adjective, Gender }
 import ./names { Name }
 import ./records { Mistake, Record }
+import ./rules
+
+part proofs/lexicon
 
 type Lexicon {
   genders_by_genus: Map<Text, FirstGender> = Map(),
   adjectives_by_form: Map<Text, FirstAdjective> = Map(),
 }
+  // Each adjective is found by its own three forms, and by nothing else.
+  claim every form, first in @adjectives_by_form {
+    first.adjective.forms().has(form) and every other in first.adjective.forms() {
+      @adjectives_by_form.get(other)?.adjective == first.adjective
+    }
+  }
 
 type FirstGender { line: Int, gender: Gender }
 type FirstAdjective { line: Int, adjective: Frozen<Adjective> }
 
 // Tells each row what the others say, and returns a mistake for each disagreement.
 pub fn share(edit rows: List<Record>) -> List<Mistake> {
+  claim every a in rows, b in rows { rules.share_grammar(a.name, b.name) }
+
+  // Unless there's a mistake, what any row gives reaches each row that it's about.
+  claim if result.is_empty() {
+    every giver in old rows, row in rows {
+      (if giver.name.gender is not none and giver.name.current_genus == row.name.current_genus {
+        row.name.gender == giver.name.gender
+      })
+        and if giver.name.adjective is some(adjective)
+            and rules.is_form_of(row.name, adjective.value) {
+              row.name.adjective == giver.name.adjective
+            }
+    }
+  }
+
+  // Nothing is made up, and nothing else changes.
+  claim every row in rows {
+    row.name.gender is none or any giver in old rows {
+      giver.name.current_genus == row.name.current_genus and giver.name.gender == row.name.gender
+    }
+  }
+
+  claim every row in rows {
+    row.name.adjective is none
+      or any giver in old rows { giver.name.adjective == row.name.adjective }
+  }
+
+  claim rows.size == old rows.size and every i, row in rows {
+    row.name
+      == Name { ..(old rows)[i].name, adjective: row.name.adjective, gender: row.name.gender }
+  }
+
   var lexicon = Lexicon {}, mistakes = List<Mistake>()
-  for row in rows {
+  for at, row in rows {
+    invariant lexicon.comes_from(rows)
+    invariant if mistakes.is_empty() {
+      every done in rows[..at] {
+        lexicon.has_gender_of(done.name) and lexicon.has_adjective_of(done.name)
+      }
+    }
+
     if lexicon.add_gender(row) is some(mistake) { mistakes.push(mistake) }
     if lexicon.add_adjective(row) is some(mistake) { mistakes.push(mistake) }
   }
 
   for edit row in rows { lexicon.fill_in(edit row.name) }
+  prove every row in rows { lexicon.describes(row.name) }
+  prove every a in rows, b in rows { rules.share_grammar(a.name, b.name) } by {
+    described_names_agree(lexicon, a.name, b.name)
+  }
+
   mistakes
 }
 

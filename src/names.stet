@@ -63,6 +63,13 @@ pub fn Name.authorship(self) -> Text {
 
 // An adjective agrees with the genus where its species sits now.
 pub fn Name.cited_epithet(self) -> Text {
+  claim match (@adjective, @is_invariable, @gender) {
+    (some(forms), false, some(:masculine)) => result.replace("-", "") == forms.masculine
+    (some(forms), false, some(:feminine)) => result.replace("-", "") == forms.feminine
+    (some(forms), false, some(:neuter)) => result.replace("-", "") == forms.neuter
+    else => result == @epithet
+  }
+
   if @adjective is some(adjective) and not @is_invariable and @gender is some(gender) {
     adjectives.hyphenate(adjective.form(gender), @epithet)
   } else {
@@ -77,6 +84,7 @@ pub fn Name.citation(self) -> Text { "{@current_genus} {@cited_epithet()} {@auth
 pub fn sort(edit names: List<Name>) {
   claim is_permutation(names, old names)
   claim if rules.is_catalog(old names) { rules.is_catalog(names) }
+  claim if rules.has_one_grammar(old names) { rules.has_one_grammar(names) }
 
   names.sort_by(
     name => (

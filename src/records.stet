@@ -26,6 +26,7 @@ type Sheet { reader: csv.Reader, headings: List<Text> }
 
 pub fn parse(text: Str) -> List<Name> {
   claim if succeeds { rules.is_catalog(result) }
+  claim if succeeds { rules.has_one_grammar(result) }
   claim terminates
 
   // No two rows can be compared until all are read, since the last may give their adjective.
@@ -34,7 +35,12 @@ pub fn parse(text: Str) -> List<Name> {
   mistakes.append(lexicon.share(edit rows))
 
   var known = Register()
+  spec shared = rows
   for row in take rows {
+    invariant every added in known.names {
+      any each in shared { added == Name { ..each.name, species: added.species } }
+    }
+
     Record { line, name } = take row
     known.add(name, line) catch BadRow { message } { mistakes.push(Mistake { line, message }) }
   }

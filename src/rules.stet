@@ -1,6 +1,7 @@
 // The rules of naming, in the terms that the claims use. None of this runs, and it calls none of
 // the code that it's a check on.
 import unicode
+import ./adjectives { Adjective }
 import ./names { Name }
 
 // The curator judged these two to mean the same species.
@@ -10,9 +11,63 @@ pub spec fn share_label(a: Name, b: Name) -> Bool {
     and unicode.name_key(a.species_id) == unicode.name_key(b.species_id)
 }
 
-// Hyphens make no difference, so novae-hollandiae is novaehollandiae.
-pub spec fn share_epithet(a: Name, b: Name) -> Bool {
-  a.epithet.replace("-", "") == b.epithet.replace("-", "")
+pub spec fn is_form_of(name: Name, adjective: Adjective) -> Bool {
+  letters = name.epithet.replace("-", "")
+  letters == adjective.masculine or letters == adjective.feminine or letters == adjective.neuter
+}
+
+pub spec fn share_a_form(a: Adjective, b: Adjective) -> Bool {
+  forms = [a.masculine, a.feminine, a.neuter]
+  forms.has(b.masculine) or forms.has(b.feminine) or forms.has(b.neuter)
+}
+
+// One name's adjective is the other's too, exactly if the other is spelled like one of its forms.
+// Different adjectives have no form in common, and a genus has one gender.
+pub spec fn share_grammar(a: Name, b: Name) -> Bool {
+  (if a.adjective is some(adjective) {
+    (b.adjective == a.adjective) == is_form_of(b, adjective.value)
+  })
+    and (if a.adjective is some(one)
+        and b.adjective is some(other)
+        and share_a_form(one.value, other.value) {
+          one == other
+        })
+    and (a.current_genus != b.current_genus or a.gender == b.gender)
+}
+
+pub spec fn has_one_grammar(names: [Name]) -> Bool {
+  every a in names, b in names { share_grammar(a, b) }
+}
+
+// This is where a dictionary would list the epithet: alba under albus, if it's an adjective, and
+// novae-hollandiae under novaehollandiae.
+pub spec fn headword(name: Name) -> Text {
+  if name.adjective is some(adjective) {
+    adjective.masculine
+  } else {
+    name.epithet.replace("-", "")
+  }
+}
+
+pub spec fn share_epithet(a: Name, b: Name) -> Bool { headword(a) == headword(b) }
+
+// Two epithets are one exactly if they differ only by hyphens, or are forms of one adjective.
+pub proof fn headwords_join_just_the_forms(a: Name, b: Name, names: [Name]) {
+  require has_one_grammar(names), names.has(a), names.has(b)
+  claim share_epithet(a, b)
+    == (a.epithet.replace("-", "") == b.epithet.replace("-", "")
+      or are_forms_of_one_adjective(a, b, names))
+
+  prove share_grammar(a, a) and share_grammar(a, b) and share_grammar(b, a) and share_grammar(b, b)
+  prove if share_epithet(a, b) and a.adjective is some(adjective) { is_form_of(b, adjective.value) }
+}
+
+pub spec fn are_forms_of_one_adjective(a: Name, b: Name, names: [Name]) -> Bool {
+  any name in names {
+    name.adjective is some(adjective)
+      and is_form_of(a, adjective.value)
+      and is_form_of(b, adjective.value)
+  }
 }
 
 // These may be two rows for one name, and no species_ids say that it was given to two species.

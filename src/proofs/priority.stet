@@ -4,11 +4,11 @@ part of priority
 // The map holds just the doubtful candidates, by epithet.
 spec fn are_doubts_of(doubts: Map<Text, List<Candidate>>, candidates: [Candidate]) -> Bool {
   (every epithet, group in doubts, each in group {
-    candidates.has(each) and each.name.epithet.replace("-", "") == epithet
+    candidates.has(each) and rules.headword(each.name) == epithet
   })
     and every each in candidates {
       if each.standing is :doubtful(_) {
-        doubts.get(each.name.epithet.replace("-", "")) is some(group) and group.has(each)
+        doubts.get(rules.headword(each.name)) is some(group) and group.has(each)
       }
     }
 }
