@@ -36,10 +36,10 @@ It prints:
     For your attention:
       Fictum sp. [moth]: NEEDS A NEW NAME
 
-Species are in alphabetical order. `?` marks a name that's still in contention in an `UNDECIDED`
-species, since it wins in some order of publication that the dates allow. `=` marks one that lost.
-The `?` names come before the `=` names, and each kind is listed oldest first. Every name is cited in
-the current genus.
+Species are in the alphabetical order of their printed headings. `?` marks a name that's still in
+contention in an `UNDECIDED` species, since it wins in some order of publication that the dates
+allow. `=` marks one that lost. The `?` names come before the `=` names, and each kind is listed
+oldest first. Every name is cited in the current genus.
 
 The exit code is 0 if the checklist was printed, even if some species need attention. It's 1 if the
 records have mistakes, which are listed by line in place of a checklist, 2 if the file can't be read
@@ -58,15 +58,57 @@ are ignored. Capitals decide nothing, but an author, a label or a source is prin
 | `date` | `1758`, `1758-03`, `1758-03-21`, a range such as `1830..1835-06`, or `unknown`. Each year has to be from 1757 to 2099. |
 | `current_genus` | The genus that the species sits in now. All of its rows have to agree. |
 | `ruling` | `suppressed`, `protected` or empty. |
-| `ruling_source` | Such as `Opinion 2027`. This column alone may be left out. |
+| `ruling_source` | Such as `Opinion 2027`. This column may be left out. |
+| `genus_gender` | `masculine`, `feminine`, `neuter` or empty. This column may be left out. |
+| `grammar` | `adjective`, three forms such as `niger/nigra/nigrum`, `invariable` or empty. This column may be left out. |
 
 `1801-02` is February 1801. Two years are typed `1801..1802`.
 
 One name is older than another only if every day that its date could mean is earlier. Homonyms are
 identical epithets of different species that were described in one genus, or sit in one now.
 Hyphens make no difference wherever two epithets are compared, but each is printed, and put in
-order, as its own row spells it.
+order, with its own row's hyphens.
 [NOTES.md](NOTES.md) has the finer rules.
+
+### Adjectives and genders
+    species_id,original_genus,epithet,author,date,current_genus,ruling,genus_gender,grammar
+    cheetah,Felis,jubata,Schreber,1775,Acinonyx,,masculine,adjective
+
+This gives `Acinonyx jubatus (Schreber, 1775)`, described as Felis jubata.
+
+`genus_gender` gives the gender of the row's current genus for the whole file. Two different genders
+for one genus are a mistake.
+
+| `grammar` | Means |
+|-|-|
+| `adjective` | The epithet is regular. One ending in -us, -a or -um has those three forms, as masculine, feminine and neuter. One ending in -is or -e has -is, -is and -e. Any other ending is refused, and so are -ae, -ra and -rum (nigra gives niger, but obscura gives obscurus), so give the three forms. |
+| `niger/nigra/nigrum` | These are the masculine, feminine and neuter forms. Each has to be a valid epithet, and the row's own has to be among them. |
+| `invariable` | This row's epithet never changes, as for a noun. |
+| empty | This row says nothing about its epithet. |
+
+One row gives an adjective for the whole file: every row whose epithet is one of its forms has it,
+unless that row is `invariable`. Two adjectives that share a form, but aren't the same three in the
+same order, are a mistake. An epithet that no row makes an adjective is compared letter by letter,
+and never respelled.
+
+An adjective's forms are one epithet wherever two are compared, with or without a gender. So if any
+row makes albus an adjective, Aus albus and Aus alba are homonyms.
+
+Wherever a name is cited, an adjective takes the form for its own current genus. The row's hyphens
+stay after the same number of letters, if a letter still follows. "Described as" gives the row's
+spelling, and appears if the genus or the ending changed. A changed ending alone brings no
+parentheses. A label like `Aus sp. [alba]`, and the order of names within a species, go by the row's
+spelling.
+
+In a genus with no gender, an adjective is printed as its row has it. The checklist then ends with a
+line that names each such genus, even if the adjective's name lost:
+
+    Endings not checked, since no gender is given for: Aus, Bus.
+
+There are three limits:
+- `adjective` trusts the ending, so minus needs `minor/minor/minus`.
+- A noun that's spelled like an adjective's form still clashes with it, even if it's `invariable`.
+- One file can't have both setifer and setiferus as adjectives, since they share setifera.
 
 ### Rows that look alike
 Two rows *look alike* if they have the same original genus and epithet, and their dates reach into a
@@ -94,6 +136,12 @@ These are proved of the names that the program goes on to judge, from any record
 - Every date is `unknown`, or lies within the years 1757 to 2099.
 - Two names are of one species exactly when they have the same species_id, which isn't empty.
 - All of a species' names agree on its current genus.
+- All of a genus's names agree on its gender, and no two different adjectives share a form.
+- Two epithets count as the same exactly when they differ only by hyphens, or are forms of one
+  adjective.
+
+The step that passes genders and adjectives between rows is proved to make up none, and, unless it
+reports a mistake, to pass each one to every row that it's about.
 
 Reading the records is also proved to end, whatever the file holds.
 
@@ -103,7 +151,8 @@ These are proved for any such list:
 - Unless it's protected, an accepted name is older than each of its homonyms that isn't suppressed.
 - An accepted name is usable, and comes before its species' other names that aren't disqualified:
   first by protection, and then by age.
-- No two species are accepted under the same name, or under names that differ only by hyphens.
+- No two species are accepted in one genus under the same epithet, as it's cited or as its row has it,
+  hyphens aside, or under two forms of one adjective.
 - A species is flagged as needing a new name exactly when all of its names are disqualified.
 - Of all the orders of publication that the dates allow, an accepted name wins in every one, a name
   marked `?` wins in some and not in others, and a name marked `=` wins in none. So a species is
@@ -113,18 +162,25 @@ These are proved for any such list:
   displace it if it came first.
 - Every name is listed under its own species, none is added, and each reason for a loss is true.
 - A name's author and year are in parentheses exactly when its current genus isn't its original one.
+- Where a genus has a gender, the epithet that's worked out for citing an adjective in it has the
+  letters of that gender's form. Any other epithet stays just as its row has it.
 
-The proofs about names begin once a row's cells have been read, and end with the decisions and the
-authorship. They rely on the Unicode library to say when two authors or species_ids are the same, and
-on the standard one to drop hyphens. They say nothing of a run that panics or runs out of memory.
+The proofs about names begin once a row's cells have been read, and end with the decisions, the
+cited epithet and the authorship. They rely on the Unicode library to say when two authors or
+species_ids are the same, and on the standard one to drop hyphens. They say nothing of a run that
+panics or runs out of memory.
 These are only tested:
 - **Reading** the CSV, its cells and its dates, that no row is dropped, that sound records aren't
   refused, and the line and message for each mistake. Drawn rows, typed in different ways, are
   compared with a plain model, and damaged records cause no crash. Invisible characters and extra
   columns make no difference, and an author with a year or wide parentheses is refused.
-- **Printing:** the cited year, the wording, the "Accepted:" line, the genus that's named for a clash,
-  the totals and the list for your attention. On drawn records of up to five names, every line is
-  compared with a model that tries every order in which they could have appeared.
+- **Grammar:** the forms that `adjective` gives, where a respelled epithet's hyphens go, and that a
+  gender never changes which row wins. The model below picks its winners without looking at genders.
+- **Printing:** that each citation uses the epithet that was worked out for it, "Described as", the
+  line about unchecked endings, the cited year, the wording, the "Accepted:" line, the genus that's
+  named for a clash, the totals and the list for your attention. On drawn records of up to five
+  names, every line is compared with a model that tries every order in which they could have
+  appeared.
 - **Order:** species are alphabetical, names are oldest first, and the order of the rows makes no
   difference, either to the checklist or to whether the records are refused.
 

@@ -14,6 +14,12 @@ import ./report
 // there may be a ruling_source. Rows with the same species_id are names for the same species. A
 // date is like 1758, 1758-03, 1758-03-21, 1830..1835 or unknown, with years from 1757 to 2099. A
 // ruling is suppressed, protected or empty.
+//
+// Two more optional columns make adjectives agree with their genus. genus_gender is masculine,
+// feminine, neuter or empty, for the row's current genus. grammar is adjective for a regular one
+// (-us, -a, -um or -is, -e, but not -ae, -ra or -rum), three forms like niger/nigra/nigrum for any
+// other, invariable if this row's epithet never changes, or empty. One row gives a gender or an
+// adjective for the whole file, and an adjective's forms count as one epithet.
 data Options { file: cli.FileOrDash? }
 
 Options is cli.Cli { file as "FILE" }

@@ -50,7 +50,8 @@ test "a missing file or a wrong command line exits with 2" with scenarios {
     expect run_command("x")
       == CommandResult { exit_code: 2, stderr: "synonymy: \"x\": no such file or folder\n" }
     expect run_command("example.csv example.csv").exit_code == 2
-    expect run_command("--help").stdout.contains("species_id")
+    help = run_command("--help").stdout
+    expect ["species_id", "genus_gender", "grammar"].all(column => help.contains(column))
   })
 }
 
