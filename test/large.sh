@@ -46,3 +46,21 @@ timeout 60 "$PROGRAM" doubts.csv > checklist.txt
 grep 'species from' checklist.txt > totals
 echo '100,001 species from 200,000 names: 0 accepted, 100,001 undecided, 0 needing a new name.' |
   diff - totals
+
+# Each of 100,000 genera has two forms of its own adjective, and every other genus has a gender.
+awk 'BEGIN {
+  print "species_id,original_genus,epithet,author,date,current_genus,ruling,genus_gender,grammar"
+  for (i = 100000; i < 200000; i++) {
+    stem = ""
+    for (at = 1; at <= 6; at++) stem = stem substr("bcdfghklmn", substr(i, at, 1) + 1, 1)
+    printf ",G%s,%sa,Adler,1800,G%s,,,\n", stem, stem, stem
+    printf ",G%s,%sus,Brandt,1850,G%s,,%s,adjective\n", stem, stem, stem, i % 2 ? "" : "neuter"
+  }
+}' > adjectives.csv
+
+timeout 60 "$PROGRAM" adjectives.csv > checklist.txt
+grep 'species from' checklist.txt > totals
+echo '200,000 species from 200,000 names: 100,000 accepted, 0 undecided, 100,000 needing a new name.' |
+  diff - totals
+test "$(grep -c '^G.*um Adler, 1800$' checklist.txt)" -eq 50000
+test "$(tail -n 1 checklist.txt | sed 's/.*: //' | wc -w)" -eq 50000
