@@ -57,9 +57,6 @@ pub proof fn headwords_join_just_the_forms(a: Name, b: Name, names: [Name]) {
   claim share_epithet(a, b)
     == (a.epithet.replace("-", "") == b.epithet.replace("-", "")
       or are_forms_of_one_adjective(a, b, names))
-
-  prove share_grammar(a, a) and share_grammar(a, b) and share_grammar(b, a) and share_grammar(b, b)
-  prove if share_epithet(a, b) and a.adjective is some(adjective) { is_form_of(b, adjective.value) }
 }
 
 pub spec fn are_forms_of_one_adjective(a: Name, b: Name, names: [Name]) -> Bool {

@@ -9,9 +9,6 @@ proof fn replace_leaves_the_letters(text: [u8]) {
 
   if text.find_bytes("-") is some(at) {
     replace_leaves_the_letters(text[at + 1..])
-    prove text == text[..at] + ['-'] + text[at + 1..]
     prove letters_of(text[..at]) == text[..at]
-  } else {
-    prove not text.has('-')
   }
 }

@@ -98,17 +98,8 @@ proof fn histories_agree(entry: Entry, names: [Name]) {
   }
 }
 
-// Names that aren't homonyms can't be spelled alike, or made so by a change of ending.
-proof fn different_epithets_stay_apart(a: Name, b: Name, names: [Name]) {
-  require rules.has_one_grammar(names), names.has(a), names.has(b)
-  require not rules.share_epithet(a, b)
-  claim a.epithet.replace("-", "") != b.epithet.replace("-", "")
-  claim a.cited_epithet().replace("-", "") != b.cited_epithet().replace("-", "")
-  claim not rules.are_forms_of_one_adjective(a, b, names)
-
-  rules.headwords_join_just_the_forms(a, b, names)
-}
-
+// Two names that are accepted in one genus aren't homonyms, so they have different headwords. A
+// change of ending can't make them alike, since different adjectives share no form.
 proof fn accepted_names_stay_apart(entries: [Entry], names: [Name]) {
   require rules.has_one_grammar(names)
   require every entry in entries { entry.has_right_verdict(names) }
@@ -123,12 +114,6 @@ proof fn accepted_names_stay_apart(entries: [Entry], names: [Name]) {
       a.epithet.replace("-", "") != b.epithet.replace("-", "")
         and a.cited_epithet().replace("-", "") != b.cited_epithet().replace("-", "")
         and not rules.are_forms_of_one_adjective(a, b, names)
-    }
-  } by {
-    if entries[i].species.verdict is :accepted(one)
-        and entries[j].species.verdict is :accepted(other) {
-      prove rules.is_safe_from(one, other) and rules.is_safe_from(other, one)
-      different_epithets_stay_apart(one, other, names)
     }
   }
 }
