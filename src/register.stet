@@ -77,13 +77,6 @@ pub fn Register.add(edit self, take name: Name, line: Int) {
     if rules.share_label(name, earlier) { earlier.species == name.species }
   }
 
-  prove if before.get(identity_of(name)) is some(mentions) {
-    every mention in mentions {
-      not mention.published.overlaps(name.published)
-        or (mention.species is some(number) and number != name.species and name.species_id != "")
-    }
-  }
-
   prove every earlier in @names { not rules.is_repeat(name, earlier) }
 
   // This comes last, so that a repeat is reported as one, even if it repeats a look-alike.
@@ -103,6 +96,13 @@ fn refuse_other_genus(name: Name, first: FirstRow) {
 // A second row for a name could get it accepted despite a ruling in the first. An author may have
 // given one name to two species at once, but then two species_ids have to say so.
 fn refuse_repeat(edit mentions_by_name: Map<Identity, List<Mention>>, name: Name, line: Int) {
+  claim if succeeds and (old mentions_by_name).get(identity_of(name)) is some(earlier_mentions) {
+    every mention in earlier_mentions {
+      not mention.published.overlaps(name.published)
+        or (mention.species is some(number) and number != name.species and name.species_id != "")
+    }
+  }
+
   species: Int? = if name.species_id.is_empty() { none } else { name.species }
   edit mentions = mentions_by_name.get_or_insert(identity_of(name), [])
   for earlier in mentions {
