@@ -1,7 +1,9 @@
 # Notes
 
 ## Open questions about the spec
-None.
+- Should `--genus` give just what a file of that genus's rows alone would? It doesn't where another
+  genus has a homonym or gives an adjective, since the rows alone could then get a younger homonym
+  accepted, against rule 1. Names are judged against the whole file, and the genus is picked after.
 
 ## Rules that must always hold
 1. A disqualified name is never accepted, whether it's suppressed or a younger homonym.
@@ -14,12 +16,14 @@ None.
    publication that the dates allow.
 5. Author and year are in parentheses exactly when the species sits outside the name's original genus.
 6. Every name that I gave is in the checklist, under its own species, and one that lost has a true
-   reason beside it.
+   reason beside it. With `--genus`, that holds for every species that sits in that genus, and no
+   other species is listed.
 7. No checklist accepts a name, or leaves it in contention, when it has no ruling of its own and
    looks like a suppressed one. README.md says when two rows look alike.
 8. The order of the rows changes neither the checklist nor whether the records are refused.
 9. Where a genus has a gender, every adjective cited in it has that gender's form. No other epithet
    is ever respelled, and a gender never changes which row wins.
+10. The totals agree with what's listed.
 
 ## Other rules
 - Characters that can't be seen, such as a zero-width space or a soft hyphen, are dropped from cells
@@ -50,3 +54,4 @@ None.
   that it looks like. That row counts even if it was refused, unless it has a bad cell.
 - A gender or an adjective that disagrees with an earlier one counts for nothing while the other rows
   are checked, and nor does one in a row with a bad cell. Any other counts, even in a refused row.
+- An empty NAME for `--genus` is a wrong command line, and so is a second `--genus`.
