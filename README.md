@@ -42,8 +42,22 @@ allow. `=` marks one that lost. The `?` names come before the `=` names, and eac
 oldest first. Every name is cited in the current genus.
 
 The exit code is 0 if the checklist was printed, even if some species need attention. It's 1 if the
-records have mistakes, which are listed by line in place of a checklist, 2 if the file can't be read
-or the command line is wrong, and 3 if the output couldn't be written.
+records have mistakes, which are listed by line in place of a checklist, 2 if the file can't be
+read, the command line is wrong or no species sits in the genus that you asked for, and 3 if the
+output couldn't be written.
+
+### One genus
+    tmp/main --genus Panthera test/example.csv
+
+`--genus NAME` lists just the species whose `current_genus` is NAME, from a file or from standard
+input. So the lion is under Panthera with all of its names, and isn't under Felis. NAME is one whole
+genus, and its capitals make no difference. The totals, the list for your attention and the line
+about unchecked endings cover only that genus.
+
+The whole file is still read and judged. A mistake in any row is reported, and an adjective or a
+homonym still counts if its row is in another genus, so the reason for a loss may cite a species
+that isn't listed. If the records are sound but no species sits in NAME, you're told so on standard
+error, and no checklist is printed.
 
 ## The records
 The file is UTF-8 CSV with a header, and a row for each name. Columns may be in any order, and others

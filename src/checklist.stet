@@ -151,6 +151,16 @@ pub fn build(names: [Name]) -> List<Entry> {
   entries
 }
 
+// Returns the species that sit in one genus. All of the names are judged first, since an older
+// homonym may now sit in another.
+pub fn build_genus(names: [Name], genus: Str) -> List<Entry> {
+  proved require rules.is_catalog(names), rules.has_one_grammar(names)
+
+  var entries = build(names)
+  entries.retain(entry => entry.first.sits_in(genus))
+  entries
+}
+
 fn group_by_species(names: [Name]) -> List<List<Candidate>> {
   proved require rules.is_catalog(names)
 

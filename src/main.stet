@@ -1,8 +1,9 @@
-// synonymy [FILE]
+// synonymy [--genus NAME] [FILE]
 //
 // Reads naming records from the file, or from standard input, and prints a checklist of species.
 import cli
 import io
+import system
 import ./checklist
 import ./names
 import ./records
@@ -20,12 +21,25 @@ import ./report
 // (-us, -a, -um or -is, -e, but not -ae, -ra or -rum), three forms like niger/nigra/nigrum for any
 // other, invariable if this row's epithet never changes, or empty. One row gives a gender or an
 // adjective for the whole file, and an adjective's forms count as one epithet.
-data Options { file: cli.FileOrDash? }
+//
+// With --genus, the whole file is still checked for mistakes and homonyms, but only that genus is
+// listed and counted. NAME is one whole genus, in any capitals. If no species sits in it, the exit
+// code is 2.
+data Options {
+  file: cli.FileOrDash?,
+  genus: GenusName?,  // list only the species whose current_genus is NAME
+}
 
-Options is cli.Cli { file as "FILE" }
+Options is cli.Cli { file as "FILE", genus as "--genus NAME" }
+
+type GenusName = Text where not it.is_empty(), "can't be empty"
+
+// No species sits in this genus, which is spelled as it was typed.
+data EmptyGenus { genus: Text }
 
 const exit_bad_records: u8 = 1
 const exit_unreadable: u8 = 2
+const exit_empty_genus: u8 = 2
 const exit_output_lost: u8 = 3
 
 fn read_input(options: Options) -> List<u8> {
@@ -33,24 +47,39 @@ fn read_input(options: Options) -> List<u8> {
   io.reader_or_stdin(path).read_all()
 }
 
-fn checklist_text(input: Str) -> Text {
+fn checklist_text(input: Str, only_genus: Text? = none) -> Text {
   var all_names = records.parse(input)
   names.sort(edit all_names)
-  report.render(checklist.build(all_names), all_names)
+  genus = only_genus else return report.render(checklist.build(all_names), all_names)
+
+  entries = checklist.build_genus(all_names, genus)
+  if entries.is_empty() { fail EmptyGenus { genus } }
+  all_names.retain(name => name.sits_in(genus))
+  report.render(entries, all_names)
+}
+
+fn report_mistakes(mistakes: [records.Mistake]) -> u8 {
+  for mistake in mistakes {
+    io.print_error("synonymy: line {mistake.line}: {mistake.message}")
+  }
+
+  exit_bad_records
 }
 
 fn main() -> u8 {
-  options = cli.read<Options>("synonymy") catch e { return cli.report(e) }
+  options = cli.read<Options>("synonymy", reject_repeats: true) catch e { return cli.report(e) }
   bytes = read_input(options) catch e { return io.report(exit_unreadable, "synonymy: {e}") }
   input = bytes.utf8()
     else return io.report(exit_bad_records, "synonymy: the records must be saved as UTF-8")
 
-  output = checklist_text(input) catch records.Rejected { mistakes } {
-    for mistake in mistakes {
-      io.print_error("synonymy: line {mistake.line}: {mistake.message}")
+  output = checklist_text(input, options.genus) catch e {
+    return match e {
+      records.Rejected { mistakes } => report_mistakes(mistakes)
+      EmptyGenus { genus } => io.report(
+        exit_empty_genus,
+        "synonymy: no species sits in the genus \"{system.unquoted_line(genus)}\"",
+      )
     }
-
-    return exit_bad_records
   }
 
   io.with_stdout(add => add(output)) catch e {

@@ -49,6 +49,9 @@ pub fn Name.surely_outranks(self, other: Name) -> Bool {
 
 pub fn Name.has_moved(self) -> Bool { @current_genus != @original_genus }
 
+// `genus` may be typed with any capitals.
+pub fn Name.sits_in(self, genus: Str) -> Bool { @current_genus.equals_no_case_ascii(genus) }
+
 pub fn Name.authorship(self) -> Text {
   claim result.size > 0 and (result[0] == '(') == (@current_genus != @original_genus)
   claim if @current_genus == @original_genus {

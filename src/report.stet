@@ -6,9 +6,9 @@ import ./names { Name }
 import ./priority { Loss }
 
 // The species are in alphabetical order. Those that aren't settled are listed again at the end.
-pub fn render(entries: [Entry], all_names: [Name]) -> Text {
+pub fn render(entries: [Entry], listed_names: [Name]) -> Text {
   var sections = alphabetical(entries.map(entry => section(entry)))
-  sections.push(summary(entries) + unchecked_endings(all_names))
+  sections.push(summary(entries) + unchecked_endings(listed_names))
   sections.join("\n")
 }
 
@@ -143,9 +143,9 @@ fn summary(entries: [Entry]) -> Text {
   "{totals}For your attention:\n{alphabetical(unsettled).join("")}"
 }
 
-fn unchecked_endings(all_names: [Name]) -> Text {
+fn unchecked_endings(listed_names: [Name]) -> Text {
   var genera = Set<Text>()
-  for name in all_names {
+  for name in listed_names {
     if name.adjective is not none and not name.is_invariable and name.gender is none {
       genera.add(name.current_genus)
     }
