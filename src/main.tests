@@ -589,6 +589,18 @@ fn expect_agreement(world: World) {
   expect (outcome is none) == world.is_refused()
   expect outcome_of(world.csv_rows().reversed()) == outcome
   if outcome is some(text) { wording.expect_true_of(world, text) }
+  for genus in model.Genus.all { expect_agreement_in(genus, world) }
+}
+
+fn expect_agreement_in(genus: model.Genus, world: World) {
+  input = model.header + world.csv_rows().join("\n")
+  if world.is_refused() {
+    expect checklist_text(input, genus.name) fails records.Rejected { .. }
+  } else if world.has_species_in(genus) {
+    wording.expect_true_of(world, checklist_text(input, genus.name), genus)
+  } else {
+    expect checklist_text(input, genus.name) fails EmptyGenus { .. }
+  }
 }
 
 test "the checklist agrees with every history that the dates allow" (world: World) {

@@ -123,6 +123,10 @@ fn World.cited_ending(self, i: Int) -> Gender {
 
 pub fn World.home(self, i: Int) -> Genus { @homes[Int(@rows[i].taxon)] }
 
+pub fn World.has_species_in(self, genus: Genus) -> Bool {
+  @rows.any(row => @homes[Int(row.taxon)] == genus)
+}
+
 pub fn World.has_changed(self, i: Int) -> Bool {
   @rows[i].original != @home(i) or @cited_ending(i) != @rows[i].ending
 }

@@ -3,9 +3,14 @@
 // program's.
 import ./model { World }
 
-type Wording { world: World, histories: List<List<Int>> }
+type Wording { world: World, histories: List<List<Int>>, only_genus: model.Genus? }
 
 fn Wording.rows(self) -> List<Int> { List.filled_by(@world.rows.size, i => i) }
+
+// These rows belong in the checklist. The others may still be their rivals.
+fn Wording.listed_rows(self) -> List<Int> {
+  @rows().filter(i => @only_genus is none or @only_genus == @world.home(i))
+}
 
 fn Wording.may_win(self, i: Int) -> Bool { @histories.any(each => @world.winner(each, i) == i) }
 
@@ -132,7 +137,7 @@ fn Wording.clashes(self, histories: [List<Int>], rival: Int, i: Int) -> List<Tex
 fn Wording.summary(self, species: [Int]) -> Text {
   flagged = species.filter(i => @accepted(i) is none)
   undecided = flagged.count(i => not @is_settled(i))
-  totals = "{species.size} species from {@world.rows.size.with_noun("name", "names")}:"
+  totals = "{species.size} species from {@listed_rows().size.with_noun("name", "names")}:"
     + " {species.size - flagged.size} accepted, {undecided} undecided,"
     + " {flagged.size - undecided} needing a new name.\n"
   if flagged.is_empty() { return totals }
@@ -140,7 +145,7 @@ fn Wording.summary(self, species: [Int]) -> Text {
 }
 
 fn Wording.last_line(self) -> Text {
-  unchecked = @rows().filter(i => @world.has_adjective(i) and @world.genders(i).is_empty())
+  unchecked = @listed_rows().filter(i => @world.has_adjective(i) and @world.genders(i).is_empty())
   if unchecked.is_empty() { return "" }
   genera = model.Genus.all.filter(genus => unchecked.any(i => @world.home(i) == genus))
   listed = genera.map(genus => "{genus.text()}").join(", ")
@@ -159,7 +164,7 @@ fn can_pair(printed: [Text], allowed: [List<Text>]) -> Bool {
   false
 }
 
-pub fn expect_true_of(world: World, checklist: Str) {
+pub fn expect_true_of(world: World, checklist: Str, only_genus: model.Genus? = none) {
   var sections = checklist.split_text("\n\n").list()
   summary = sections.pop() else panic("a split has a part")
   var openings = List<Text>(), printed = List<Text>()
@@ -170,9 +175,9 @@ pub fn expect_true_of(world: World, checklist: Str) {
     }
   }
 
-  wording = Wording { world, histories: world.histories() }
-  rows = wording.rows()
-  species = rows.filter(i => not rows[..i].any(earlier => world.is_same_species(earlier, i)))
+  wording = Wording { world, histories: world.histories(), only_genus }
+  rows = wording.listed_rows()
+  species = rows.filter(i => not rows.any(other => other < i and world.is_same_species(other, i)))
   expect openings == species.map(i => wording.opening(i)).sorted()
   expect summary == wording.summary(species) + wording.last_line()
 
