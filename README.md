@@ -175,14 +175,17 @@ These are proved for any such list:
   of another species, which shares a genus with it, isn't suppressed, overlaps it in date, and would
   displace it if it came first.
 - Every name is listed under its own species, none is added, and each reason for a loss is true.
+- With `--genus`, every species that sits in that genus is listed once, with all of its names, and
+  no other species or name is. Each has the same verdict and reasons as in the whole checklist. None
+  is found exactly when no species sits there.
 - A name's author and year are in parentheses exactly when its current genus isn't its original one.
 - Where a genus has a gender, the epithet that's worked out for citing an adjective in it has the
   letters of that gender's form. Any other epithet stays just as its row has it.
 
 The proofs about names begin once a row's cells have been read, and end with the decisions, the
 cited epithet and the authorship. They rely on the Unicode library to say when two authors or
-species_ids are the same, and on the standard one to drop hyphens. They say nothing of a run that
-panics or runs out of memory.
+species_ids are the same, and on the standard one to drop hyphens and ignore NAME's capitals. They
+say nothing of a run that panics or runs out of memory.
 These are only tested:
 - **Reading** the CSV, its cells and its dates, that no row is dropped, that sound records aren't
   refused, and the line and message for each mistake. Drawn rows, typed in different ways, are
@@ -194,7 +197,8 @@ These are only tested:
   line about unchecked endings, the cited year, the wording, the "Accepted:" line, the genus that's
   named for a clash, the totals and the list for your attention. On drawn records of up to five
   names, every line is compared with a model that tries every order in which they could have
-  appeared.
+  appeared, both for the whole checklist and for each genus.
+- **The command line** and the exit codes.
 - **Order:** species are alphabetical, names are oldest first, and the order of the rows makes no
   difference, either to the checklist or to whether the records are refused.
 

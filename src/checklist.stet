@@ -83,6 +83,7 @@ pub fn build(names: [Name]) -> List<Entry> {
     }
   }
 
+  claim every entry in result { names.has(entry.first) }
   claim result.sum(entry => entry.species.name_count()) == names.size
   claim every i in 0..result.size, j in 0..i { result[i].first.species != result[j].first.species }
 
@@ -156,7 +157,36 @@ pub fn build(names: [Name]) -> List<Entry> {
 pub fn build_genus(names: [Name], genus: Str) -> List<Entry> {
   proved require rules.is_catalog(names), rules.has_one_grammar(names)
 
+  // Every name in the genus is listed under its species, and each species has one entry.
+  claim every name in names {
+    if rules.sits_in(name, genus) {
+      any entry in result {
+        entry.first.species == name.species and entry.species.lists(name)
+      }
+    }
+  }
+
+  claim every i in 0..result.size, j in 0..i { result[i].first.species != result[j].first.species }
+
+  // No species is listed with only some of its names, and nothing from outside the genus is listed.
+  claim every entry in result, name in names {
+    if name.species == entry.first.species { entry.species.lists(name) }
+  }
+
+  claim every entry in result, name: Name {
+    if entry.species.lists(name) { names.has(name) and rules.sits_in(name, genus) }
+  }
+
+  claim result.is_empty() == not names.any(name => rules.sits_in(name, genus))
+
+  // Leaving the other genera out changes no decision.
+  claim every entry in result { build(names).has(entry) }
+
   var entries = build(names)
+  prove every entry in entries { entry.keeps_to_one_genus(names) } by {
+    entry_has_one_genus(entry, names)
+  }
+
   entries.retain(entry => entry.first.sits_in(genus))
   entries
 }

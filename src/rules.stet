@@ -108,6 +108,11 @@ pub spec fn is_catalog(names: [Name]) -> Bool {
   every i in 0..names.size, j in 0..i { are_consistent(names[i], names[j]) }
 }
 
+// The name's species sits in this genus now, whatever its capitals.
+pub spec fn sits_in(name: Name, genus: Str) -> Bool {
+  name.current_genus.bytes.equals_no_case_ascii(genus.bytes)
+}
+
 pub spec fn is_older(a: Name, b: Name) -> Bool { a.published.latest < b.published.earliest }
 
 pub spec fn takes_precedence(a: Name, b: Name) -> Bool {

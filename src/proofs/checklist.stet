@@ -117,3 +117,20 @@ proof fn accepted_names_stay_apart(entries: [Entry], names: [Name]) {
     }
   }
 }
+
+// The entry lists only names of its own species. They include `first`, and all sit where it does.
+spec fn Entry.keeps_to_one_genus(self, names: [Name]) -> Bool {
+  names.has(@first)
+    and (every name in names {
+      if name.species == @first.species { name.current_genus == @first.current_genus }
+    })
+    and every name: Name {
+      if @species.lists(name) { names.has(name) and name.species == @first.species }
+    }
+}
+
+proof fn entry_has_one_genus(entry: Entry, names: [Name]) {
+  require rules.is_catalog(names), names.has(entry.first)
+  require entry.has_right_verdict(names), entry.has_true_reasons(names)
+  claim entry.keeps_to_one_genus(names)
+}
