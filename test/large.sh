@@ -32,6 +32,11 @@ echo '452,001 species from 1,000,000 names: 150,001 accepted, 152,000 undecided,
   diff - totals
 grep -qx 'Aus ef Gray, 1758' checklist.txt
 
+"$PROGRAM" --genus aus names.csv > checklist.txt
+tail -n 1 checklist.txt > totals
+echo '1 species from 98,000 names: 1 accepted, 0 undecided, 0 needing a new name.' | diff - totals
+test "$(grep -c '^  = ' checklist.txt)" -eq 97999
+
 # One species has 100,000 names that may each be a homonym, and they mustn't be compared in pairs.
 awk 'BEGIN {
   print "species_id,original_genus,epithet,author,date,current_genus,ruling"
