@@ -183,9 +183,7 @@ pub fn build_genus(names: [Name], genus: Str) -> List<Entry> {
   claim every entry in result { build(names).has(entry) }
 
   var entries = build(names)
-  prove every entry in entries { entry.keeps_to_one_genus(names) } by {
-    entry_has_one_genus(entry, names)
-  }
+  prove every entry in entries { entry.keeps_to_one_genus(names) }
 
   entries.retain(entry => entry.first.sits_in(genus))
   entries

@@ -128,9 +128,3 @@ spec fn Entry.keeps_to_one_genus(self, names: [Name]) -> Bool {
       if @species.lists(name) { names.has(name) and name.species == @first.species }
     }
 }
-
-proof fn entry_has_one_genus(entry: Entry, names: [Name]) {
-  require rules.is_catalog(names), names.has(entry.first)
-  require entry.has_right_verdict(names), entry.has_true_reasons(names)
-  claim entry.keeps_to_one_genus(names)
-}
