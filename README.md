@@ -143,62 +143,67 @@ If the two rows are one name, keep just the one with the ruling. If both are tru
   won't be listed, and needs a new one.
 
 ## What's proved, and what's only tested
-These are proved of the names that the program goes on to judge, from any records that it takes:
-- No two names have the same original genus, epithet and author, and dates that overlap, unless two
-  different species_ids say that the name was given to two species.
-- No name without a ruling looks like a suppressed one.
+The proofs cover the decisions. They begin once a row's cells have been read, and end before the
+checklist is laid out. So where a rule below says that a name is listed or marked, it's proved that
+the program decides so, and printing that is only tested.
+
+A name is *disqualified* if it's suppressed, or surely loses to a homonym. It's *usable* if it isn't
+suppressed, and is safe from every homonym however the dates fall. Vague dates can leave it neither.
+
+**Proved of the records,** whenever they aren't refused:
+- No name is there twice, with the same original genus, epithet and author and with dates that
+  overlap, unless its rows have two different species_ids.
+- No name without a ruling [looks like](#rows-that-look-alike) a suppressed one.
 - Every date is `unknown`, or lies within the years 1757 to 2099.
 - Two names are of one species exactly when they have the same species_id, which isn't empty.
-- All of a species' names agree on its current genus.
-- All of a genus's names agree on its gender, and no two different adjectives share a form.
+- A species sits in one genus, a genus has at most one gender, and no two adjectives share a form.
 - Two epithets count as the same exactly when they differ only by hyphens, or are forms of one
   adjective.
 
-The step that passes genders and adjectives between rows is proved to make up none, and, unless it
-reports a mistake, to pass each one to every row that it's about.
+**Proved of each species' name:**
+- A name whose row says `suppressed` is never accepted. A second row for that name is caught only if
+  it breaks one of the first two rules above.
+- Unless it's protected, an accepted name is older than each of its homonyms that isn't suppressed.
+- An accepted name is usable, and beats each of its species' other names that isn't disqualified:
+  first by protection, and then by age.
+- No two species are accepted in one genus under the same epithet, whether as cited or as typed.
+  Other hyphens, or another form of one adjective, don't make it a different epithet.
+- A species is flagged as needing a new name exactly when all of its names are disqualified.
+- The program never guesses. Of all the orders of publication that the dates allow, an accepted name
+  wins in every one, a `?` name in only some, and a `=` name in none. So a species is undecided
+  exactly when the order matters.
+- A `?` name that isn't usable is given a homonym that it really could lose to.
+
+**Proved of what's listed:**
+- Every name that's judged is listed under its own species, and none is added. That every row of the
+  file gets judged is only tested.
+- A name that lost did lose for the reason that's given, and to the name that's given, if any.
+- `--genus` lists each species that sits in that genus once, with all of its names, and nothing else.
+  Each has the same verdict and reasons as in the whole checklist.
+- Author and year are in parentheses exactly when a name's current genus isn't its original one.
+- A gender or an adjective that one row gives reaches every row that it's about, unless rows
+  disagree. None is made up.
+- In a genus that has a gender, an adjective takes that gender's form, unless its row is
+  `invariable`. No other epithet is respelled.
 
 Reading the records is also proved to end, whatever the file holds.
 
-These are proved for any such list:
-- An accepted name is never suppressed, in its own row or in one that repeats it as above.
-- A name that has no ruling and looks like a suppressed one is neither accepted nor marked `?`.
-- Unless it's protected, an accepted name is older than each of its homonyms that isn't suppressed.
-- An accepted name is usable, and comes before its species' other names that aren't disqualified:
-  first by protection, and then by age.
-- No two species are accepted in one genus under the same epithet, as it's cited or as its row has it,
-  hyphens aside, or under two forms of one adjective.
-- A species is flagged as needing a new name exactly when all of its names are disqualified.
-- Of all the orders of publication that the dates allow, an accepted name wins in every one, a name
-  marked `?` wins in some and not in others, and a name marked `=` wins in none. So a species is
-  undecided exactly when the order matters.
-- A name marked `?` is given a possible homonym unless it's surely usable. That's an identical name
-  of another species, which shares a genus with it, isn't suppressed, overlaps it in date, and would
-  displace it if it came first.
-- Every name is listed under its own species, none is added, and each reason for a loss is true.
-- With `--genus`, every species that sits in that genus is listed once, with all of its names, and
-  no other species or name is. Each has the same verdict and reasons as in the whole checklist. None
-  is found exactly when no species sits there.
-- A name's author and year are in parentheses exactly when its current genus isn't its original one.
-- Where a genus has a gender, the epithet that's worked out for citing an adjective in it has the
-  letters of that gender's form. Any other epithet stays just as its row has it.
+The proofs trust Stet's libraries to ignore capitals and drop hyphens. They say nothing of a run that
+crashes or runs out of memory.
 
-The proofs about names begin once a row's cells have been read, and end with the decisions, the
-cited epithet and the authorship. They rely on the Unicode library to say when two authors or
-species_ids are the same, and on the standard one to drop hyphens and ignore NAME's capitals. They
-say nothing of a run that panics or runs out of memory.
-These are only tested:
+**Only tested:**
 - **Reading** the CSV, its cells and its dates, that no row is dropped, that sound records aren't
-  refused, and the line and message for each mistake. Drawn rows, typed in different ways, are
+  refused, and that each mistake is reported with its line. Random rows, typed in different ways, are
   compared with a plain model, and damaged records cause no crash. Invisible characters and extra
   columns make no difference, and an author with a year or wide parentheses is refused.
 - **Grammar:** the forms that `adjective` gives, where a respelled epithet's hyphens go, and that a
-  gender never changes which row wins. The model below picks its winners without looking at genders.
-- **Printing:** that each citation uses the epithet that was worked out for it, "Described as", the
-  line about unchecked endings, the cited year, the wording, the "Accepted:" line, the genus that's
-  named for a clash, the totals and the list for your attention. On drawn records of up to five
-  names, every line is compared with a model that tries every order in which they could have
-  appeared, both for the whole checklist and for each genus.
-- **The command line** and the exit codes.
+  gender never changes which row wins.
+- **Printing:** that every species and name is printed as it was decided, the wording of the reasons,
+  the cited year, "Described as", the totals, the list for your attention and the line about
+  unchecked endings. On random records of up to five names, every line is compared with a model that
+  tries every order in which they could have appeared, both for the whole checklist and for each
+  genus.
+- **The command line,** including handing NAME on from `--genus`, and the exit codes.
 - **Order:** species are alphabetical, names are oldest first, and the order of the rows makes no
   difference, either to the checklist or to whether the records are refused.
 
