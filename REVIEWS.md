@@ -60,3 +60,63 @@ These follow the written rules, but could hurt.
    of one another, if they sit in one genus.
 7. **A row with too many or too few cells hides the mistakes below it.** An unquoted
    `Smith, Jones & Lee` is enough, so such rows are found one run at a time.
+
+## 2027-01-06, of 4f34fef
+The code is as in the review above, so this one looked elsewhere. Rows have the same columns.
+
+### What was tried
+- 5,000 random files of 3 to 150 rows, full of mistakes, against a separate model of NOTES.md. Each
+  mistake had the right line and kind, and pointed to the right earlier line.
+- 1,500 sound files of 20 to 300 names. Every name was printed once with the right parentheses, the
+  rivals, dates, genera and ruling sources in the reasons were true, and shuffling changed nothing.
+- Unicode's control, format and space characters in a heading, and labels and authors beyond ASCII.
+- Line numbers after blank lines and cells of several lines, Latin-1, semicolons, and lone CRs.
+- A named pipe, a slow pipe, a folder, closed standard input and output, and odd file names.
+- 16,000 unused columns, a million empty rows, one row 300,000 times, and one epithet in 300,000
+  genera each took under 3 seconds. Identical names in one genus are as slow as README.md says: 11
+  seconds for 20,000, and 45 for 40,000. Nothing panicked.
+
+### Bugs
+**1. An invisible mark in an optional heading turns the column off, and a younger homonym is
+accepted.** Here `grammar` is followed by a left-to-right mark (U+200E), which can come with pasted
+text. The heading looks just as it should.
+
+    h=species_id,original_genus,epithet,author,date,current_genus,ruling
+    printf "$h,grammar\342\200\216\n%s\n%s\n" \
+      a,Aus,albus,Smith,1800,Aus,,adjective b,Aus,alba,Jones,1850,Aus,,adjective | tmp/main
+
+- *Right answer:* what it gives without the mark, that b needs a new name, or else a mistake on
+  line 1. NOTES.md says that characters that can't be seen are dropped from cells and headings, and
+  that a cell with a mark that turns text around is refused. This one is neither dropped nor refused.
+- *What it did:* exit 0, with Aus albus and Aus alba both accepted, against rules 1 and 3. There's no
+  warning, and no line about unchecked endings.
+- The same goes for U+200F, U+061C, U+202A to U+202E, U+2066 to U+2069, and control characters other
+  than white space. Each of those is refused in an author. With U+202A and U+202C around
+  `genus_gender`, README.md's cheetah is printed as Acinonyx jubata.
+- Unlike the `grammer` of the last review, the curator can't find this by reading the header.
+
+**2. (Minor) Capitals do decide, in a label or an author with the Turkish dotless ı.**
+
+    a,Aus,bus,Yıldırım,1990,Aus,suppressed
+    b,Aus,bus,YILDIRIM,1990,Aus,
+
+- *Right answer:* line 3 looks like the suppressed name, and exit 1, as it is when both rows have
+  `Yıldırım`, or the first has `Yildirim`. README.md says "Capitals decide nothing".
+- *What it did:* exit 0, with Aus bus YILDIRIM, 1990 accepted.
+- Likewise, the species_ids `kırmızı` and `KIRMIZI` make two species, and both names are accepted.
+
+### For the owner to decide
+1. **Punctuation that looks the same counts as different,** with no warning. With `d'Orbigny` and
+   `d’Orbigny` as the authors in bug 2, the second row is accepted. The label `moth-1` is two species
+   if one row has a non-breaking hyphen (U+2011). Should such marks be compared as one?
+2. **Ditto marks that a spreadsheet has saved are a label.** A species_id of `"` is saved as `""""`,
+   and all such rows in one genus become synonyms of each other, and not of the rows above them. No
+   row is lost, so mending bug 1 of the last review may leave this. Should that label be refused?
+3. **A file that isn't UTF-8 is refused with no line.** One Müller in Latin-1 gives just "the records
+   must be saved as UTF-8", which is little help where two files were joined.
+4. **An unused column can get a file refused.** A row that's empty but for a running number is
+   reported as having no original_genus, though without that column it's skipped. README.md says that
+   extra columns make no difference. A last line of just a space is refused too.
+5. **Two species can have the same heading.** Two younger homonyms with no species_id are both
+   `Aus sp. [bus]: NEEDS A NEW NAME`, so "For your attention" doesn't tell them apart.
+6. **Accented labels come after z.** `Aus sp. [élan]` is listed after `Aus sp. [zèbre]`.
