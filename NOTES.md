@@ -1,9 +1,7 @@
 # Notes
 
 ## Open questions about the spec
-- Should `--genus` give just what a file of that genus's rows alone would? It doesn't where another
-  genus has a homonym or gives an adjective, since the rows alone could then get a younger homonym
-  accepted, against rule 1. Names are judged against the whole file, and the genus is picked after.
+None.
 
 ## Rules that must always hold
 1. A disqualified name is never accepted, whether it's suppressed or a younger homonym.
@@ -24,6 +22,8 @@
 9. Where a genus has a gender, every adjective cited in it has that gender's form. No other epithet
    is ever respelled, and a gender never changes which row wins.
 10. The totals agree with what's listed.
+11. `--genus` judges names against the whole file, and then picks the genus. So it needn't give what
+    a file of that genus's rows alone would.
 
 ## Other rules
 - Characters that can't be seen, such as a zero-width space or a soft hyphen, are dropped from cells
