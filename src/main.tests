@@ -4,6 +4,7 @@ import tasks
 import unicode
 import server/scenarios { CommandResult, run_command, start_command }
 import ./model { Taxon, World }
+import ./samples { ditto_message }
 import ./wording
 
 const example: [u8] = embed "../test/example.csv"
@@ -115,6 +116,33 @@ test "other columns make no difference" (extras: List<(Extra, u8)>) {
   }
 
   expect checklist_text(rows.map(row => row.join(",")).join("\n")) == text_of(example_checklist)
+}
+
+test "ditto marks are refused, on the line of the first" with scenarios {
+  rows = """
+    a,Aus,bus,Smith,1850,Aus,
+    ",Aus,cus,Jones,1800,Aus,
+    ",Aus,dus,Gray,1820,Aus,
+    """
+
+  with_tool(() => {
+    expect run_command("", input: header + rows)
+      == CommandResult { exit_code: 1, stderr: "synonymy: line 3: {ditto_message}\n" }
+  })
+}
+
+test "and so are those in a source, or in a column that isn't used" with scenarios {
+  lines: List<Text> = [
+    "{header.trim()},{each("ruling_source", "notes")}",
+    "a,Aus,bus,Smith,1850,Aus,suppressed,\"Drawer 4,\nseen\"",
+    `a,Aus,cus,Jones,1820,Aus,suppressed,"`,
+    `a,Aus,dus,Gray,1800,Aus,suppressed,"`,
+  ]
+
+  with_tool(() => {
+    expect run_command("", input: lines.join("\n"))
+      == CommandResult { exit_code: 1, stderr: "synonymy: line 4: {ditto_message}\n" }
+  })
 }
 
 fn checklist_of(rows: [Text]) -> Text { checklist_text(header + rows.join("\n")) }
