@@ -1,7 +1,10 @@
 # Notes
 
 ## Open questions about the spec
-None.
+- Should more cells of several lines be refused? The rule for ditto marks in README.md leaves two gaps
+  in rule 12, where the file reads as honest CSV: a mark with text after it, like `" again`, and one
+  that ends the header while the next begins the only row, which gives a checklist of no names. Both
+  are read as CSV, since no other cell of several lines is to be refused.
 
 ## Rules that must always hold
 1. A disqualified name is never accepted, whether it's suppressed or a younger homonym.
@@ -24,10 +27,14 @@ None.
 10. The totals agree with what's listed.
 11. `--genus` judges names against the whole file, and then picks the genus. So it needn't give what
     a file of that genus's rows alone would.
+12. A ditto mark never makes a row vanish.
 
 ## Other rules
 - Characters that can't be seen, such as a zero-width space or a soft hyphen, are dropped from cells
   and headings. A cell with a control character, or a mark that turns text around, is refused.
+- In the rule for ditto marks, any white space or invisible character counts as a space, and a lone
+  carriage return as a line break. Such a cell is reported ahead of its row's other mistakes. Nothing
+  below it is checked if it's a heading, or leaves its row with the wrong number of cells.
 - Two names can be homonyms if they were described in one genus, even if they've since moved apart,
   or if they sit in one genus now. A name that has left a genus doesn't clash with one that only
   moved into it.

@@ -84,6 +84,17 @@ Hyphens make no difference wherever two epithets are compared, but each is print
 order, with its own row's hyphens.
 [NOTES.md](NOTES.md) has the finer rules.
 
+### Ditto marks
+CSV reads two ditto marks (`"`) as quotes around one cell, which would swallow a row. So a quoted cell
+is refused if it runs over several lines, holds a comma, and begins, spaces aside, with a comma or a
+line break. That goes for every column, even an unused one, and for headings. The mistake is reported
+on the line where the row starts. Type out what the mark stands for, or if the cell really is one
+long note, begin it with a word.
+
+Any other cell of several lines is read as one cell. So if a ditto mark has text after it in its own
+cell, as in `" again`, it's taken for an opening quote, and can still swallow the rows down to the
+next mark.
+
 ### Adjectives and genders
     species_id,original_genus,epithet,author,date,current_genus,ruling,genus_gender,grammar
     cheetah,Felis,jubata,Schreber,1775,Acinonyx,,masculine,adjective
@@ -195,7 +206,8 @@ crashes or runs out of memory.
 - **Reading** the CSV, its cells and its dates, that no row is dropped, that sound records aren't
   refused, and that each mistake is reported with its line. Random rows, typed in different ways, are
   compared with a plain model, and damaged records cause no crash. Invisible characters and extra
-  columns make no difference, and an author with a year or wide parentheses is refused.
+  columns make no difference, and an author with a year or wide parentheses is refused. With ditto
+  marks in any cells of a sample sheet, it's refused or every row is read.
 - **Grammar:** the forms that `adjective` gives, where a respelled epithet's hyphens go, and that a
   gender never changes which row wins.
 - **Printing:** that every species and name is printed as it was decided, the wording of the reasons,

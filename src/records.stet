@@ -60,7 +60,7 @@ fn read_rows(text: Str, edit mistakes: List<Mistake>) -> List<Record> {
   var rows = List<Record>()
   {
     var sheet = open(text)
-    while sheet.next() {
+    while sheet.next(edit mistakes) {
       decreases sheet.reader.remaining().size
 
       line = sheet.reader.line
@@ -84,6 +84,8 @@ fn open(text: Str) -> Sheet {
     []
   }
 
+  if ditto_mistake(reader) is some(mistake) { fail Rejected { mistakes: [mistake] } }
+
   for column in required_columns + optional_columns {
     if headings.count(heading => heading == column) > 1 {
       fail csv.ParseError { line: reader.line, kind: :duplicate_column }
@@ -99,8 +101,9 @@ fn open(text: Str) -> Sheet {
   Sheet { reader, headings }
 }
 
-// Moves to the next row that isn't empty, or returns false if there's none.
-fn Sheet.next(edit self) -> Bool {
+// Moves to the next row that isn't empty, or returns false if there's none. A row that may have a
+// ditto mark is reported and passed over.
+fn Sheet.next(edit self, edit mistakes: List<Mistake>) -> Bool {
   claim if succeeds and result {
     @reader.remaining().size < (old self).reader.remaining().size
   }
@@ -108,14 +111,43 @@ fn Sheet.next(edit self) -> Bool {
   while @reader.next() {
     invariant @reader.remaining().size <= (old self).reader.remaining().size
 
+    // This comes first, since ditto marks in two columns also leave the wrong number of cells.
+    ditto = ditto_mistake(@reader)
+    if ditto is some(mistake) { mistakes.push(mistake) }
+
     if @reader.row.size != @headings.size {
       fail csv.ParseError { line: @reader.line, kind: :wrong_cell_count }
     }
 
-    if @reader.row.any(cell => not tidy(cell).is_empty()) { return true }
+    if ditto is none and @reader.row.any(cell => not tidy(cell).is_empty()) { return true }
   }
 
   false
+}
+
+fn ditto_mistake(reader: csv.Reader) -> Mistake? {
+  if not reader.row.any(cell => may_hide_a_row(cell)) { return none }
+  Mistake {
+    line: reader.line,
+    message: "a quoted cell runs over several lines and could hide a row;"
+      + ` a ditto mark (") may be the cause`,
+  }
+}
+
+const line_breaks = ascii_set("\r\n")
+const cell_ends = ascii_set(",\r\n")
+
+// CSV reads all that's between two ditto marks as one quoted cell. That begins with the comma or
+// the line break that was meant to end the first mark's cell.
+fn may_hide_a_row(cell: Str) -> Bool {
+  if not cell.has(',') or cell.bytes.find_in(line_breaks) is none { return false }
+  cell.split_in(cell_ends).first() is some(start)
+    and start.chars.all(c => c.is_space() or is_invisible(c))
+}
+
+// Direction marks are among the characters that Unicode calls ignorable. White space isn't.
+fn is_invisible(c: Char) -> Bool {
+  unicode.is_default_ignorable(c) or (unicode.category(c) == :control and not c.is_space())
 }
 
 fn read_name(sheet: Sheet) -> Name {
