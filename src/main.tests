@@ -215,6 +215,16 @@ test "a suppressed name isn't accepted from a row that looks like it" with scena
   })
 }
 
+test "nor from one that has its present genus typed as the original one" with scenarios {
+  rows = "a,Aus,bus,Smith,1800,Cus,suppressed\na,Cus,bus,Smith,1800,Cus,\n"
+  with_tool(() => {
+    expect run_command("", input: header + rows) == CommandResult {
+      exit_code: 1,
+      stderr: "synonymy: line 3: this has no ruling, but looks like the suppressed name on line 2\n",
+    }
+  })
+}
+
 test "but a suppressed name can be near others in ways that leave no doubt" {
   text = checklist_of([
     "a,Aus,bus,Smith,1800,Aus,suppressed",
@@ -249,6 +259,27 @@ test "but a suppressed name can be near others in ways that leave no doubt" {
           Synonym of Aus eus Clerck, 1757, which is older: 1757 against 2099-12-31.
 
     4 species from 8 names: 4 accepted, 0 undecided, 0 needing a new name.
+
+    """
+}
+
+test "two species_ids tell apart names that share only their current genus" {
+  input = "{header.trim()},notes\n"
+    + "a,Aus,bus,Smith,1800,Cus,suppressed,\"Drawer 4,\nseen\"\n"
+    + "b,Cus,bus,Smith,1800,Cus,,\"\nnot seen\"\n"
+
+  expect checklist_text(input) == """
+    Cus bus Smith, 1800
+        Accepted: its only name.
+
+    Cus sp. [a]: NEEDS A NEW NAME
+        None of its names is usable.
+      = Cus bus (Smith, 1800), described as Aus bus
+          Suppressed by a ruling.
+
+    2 species from 2 names: 1 accepted, 0 undecided, 1 needing a new name.
+    For your attention:
+      Cus sp. [a]: NEEDS A NEW NAME
 
     """
 }
