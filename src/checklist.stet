@@ -104,7 +104,8 @@ pub fn build(names: [Name]) -> List<Entry> {
   claim every entry in result, other in names, day: Date {
     if entry.species.verdict is :accepted(name)
         and other.ruling == :suppressed
-        and other.original_genus == name.original_genus
+        and (other.original_genus == name.original_genus
+          or other.current_genus == name.current_genus)
         and rules.share_epithet(other, name)
         and unicode.name_key(other.author) == unicode.name_key(name.author)
         and other.published.allows(day)

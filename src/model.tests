@@ -156,11 +156,11 @@ fn World.escapes_ruling(self, a: Int, b: Int) -> Bool {
   (one, other) = (@rows[a], @rows[b])
   are_two_species = one.has_id and other.has_id and one.taxon != other.taxon
   (one.ruling, other.ruling) == (:no_ruling, :suppressed)
-    and one.original == other.original
     and @share_epithet(a, b)
     and max(one.when.first_year, other.when.first_year)
       <= min(one.when.last_year, other.when.last_year)
-    and not (are_two_species and one.author != other.author)
+    and ((one.original == other.original and not (are_two_species and one.author != other.author))
+      or (@home(a) == @home(b) and one.author == other.author and not are_two_species))
 }
 
 pub fn World.label(self, i: Int) -> Text {

@@ -131,6 +131,14 @@ test "a look-alike is reported on the later line, whichever of the two is suppre
     == ["3: this is suppressed, but looks like the name on line 2, which has no ruling"]
 }
 
+test "the first look-alike above a row is named, whichever genus they share" {
+  same_origin = "1,Aus,bus,Jones,1758,Cus,suppressed\n"
+  same_home = "1,Bus,bus,Smith,1758,Cus,suppressed\n"
+  above = each(same_origin + same_home, same_home + same_origin)
+  expect mistakes_in(header + above + "1,Aus,bus,Smith,1758,Cus,")
+    == ["4: this has no ruling, but looks like the suppressed name on line 2"]
+}
+
 test "a refused look-alike can still be repeated, and a refused repeat can have a look-alike" {
   rows = [
     "1,Aus,bus,Linnaeus,1758,Aus,suppressed",
@@ -349,10 +357,11 @@ fn When.reaches_1759(self) -> Bool { @days.bytes.any(day => day > 'c') }
 fn Row.looks_like(self, other: Row) -> Bool {
   (mine, theirs) = (@naming, other.naming)
   are_two_species = @label != :blank and other.label != :blank and @label != other.label
-  (mine.genus, mine.epithet) == (theirs.genus, theirs.epithet)
+  mine.epithet == theirs.epithet
     and ((mine.when.reaches_1758() and theirs.when.reaches_1758())
       or (mine.when.reaches_1759() and theirs.when.reaches_1759()))
-    and not (are_two_species and mine.writer != theirs.writer)
+    and ((mine.genus == theirs.genus and not (are_two_species and mine.writer != theirs.writer))
+      or (@home == other.home and mine.writer == theirs.writer and not are_two_species))
 }
 
 fn Row.first_look_alike(self, rows: [Row], decision: Decision) -> Int? {

@@ -78,16 +78,16 @@ pub spec fn is_repeat(a: Name, b: Name) -> Bool {
 }
 
 // The records can't show whether these are one name. It takes both two species_ids and two authors
-// to tell apart identical names of one year.
+// to tell apart identical names of one year that were described in one genus. Either will do if
+// they only sit in one now.
 pub spec fn look_alike(a: Name, b: Name) -> Bool {
-  a.original_genus == b.original_genus
-    and share_epithet(a, b)
+  have_two_labels = a.species_id != "" and b.species_id != "" and not share_label(a, b)
+  have_two_authors = unicode.name_key(a.author) != unicode.name_key(b.author)
+  share_epithet(a, b)
     and max(a.published.earliest.year, b.published.earliest.year)
       <= min(a.published.latest.year, b.published.latest.year)
-    and not (a.species_id != ""
-      and b.species_id != ""
-      and not share_label(a, b)
-      and unicode.name_key(a.author) != unicode.name_key(b.author))
+    and ((a.original_genus == b.original_genus and not (have_two_labels and have_two_authors))
+      or (a.current_genus == b.current_genus and not (have_two_labels or have_two_authors)))
 }
 
 // The name may be the suppressed one, in a row that doesn't say so.
