@@ -20,7 +20,7 @@
    reason beside it. With `--genus`, that holds for every species that sits in that genus, and no
    other species is listed.
 7. No checklist accepts a name, or leaves it in contention, when it has no ruling of its own and
-   looks like a suppressed one. README.md says when two rows look alike.
+   looks like a suppressed one, in either of the two ways that README.md gives.
 8. The order of the rows changes neither the checklist nor whether the records are refused.
 9. Where a genus has a gender, every adjective cited in it has that gender's form. No other epithet
    is ever respelled, and a gender never changes which row wins.

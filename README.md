@@ -136,9 +136,12 @@ There are three limits:
 - One file can't have both setifer and setiferus as adjectives, since they share setifera.
 
 ### Rows that look alike
-Two rows *look alike* if they have the same original genus and epithet, and their dates reach into a
-common year (`unknown` reaches every year). The one exception is rows that have both two different
-species_ids, neither empty, and different authors.
+Two rows *look alike* if they have the same epithet, their dates reach into a common year (`unknown`
+reaches every year), and either of these holds:
+- They have the same original genus, unless they have both two different species_ids, neither empty,
+  and different authors.
+- They have the same current genus and author, unless they have two different species_ids, neither
+  empty.
 
 If two rows look alike, and one is suppressed while the other has no ruling, the records are refused,
 since they can't show whether the two are one name. That's as far as a ruling is followed: Aus bus L.,
@@ -148,7 +151,8 @@ If the two rows are one name, keep just the one with the ruling. If both are tru
 - If the other name has a ruling too, enter it. Don't mark it `protected` just to get it through,
   since that overrides priority.
 - If they appeared in different years, give dates that show it.
-- If they're different species by different authors, give each its own species_id.
+- If they're different species, with different authors or original genera, give each its own
+  species_id.
 - Otherwise leave out the suppressed row, and add it to the checklist by hand. A suppressed name
   counts for nothing, so the same names are accepted without it. A species that has no other name
   won't be listed, and needs a new one.
