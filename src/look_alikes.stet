@@ -3,29 +3,22 @@ import unicode
 import ./names { Name, Ruling }
 import ./rules
 
-pub type Sightings { by_heading: Map<Heading, List<Sighting>> = Map() }
-
-// Two rows can look alike in the genus where both were described, or in the one where both sit now.
-type Way = original | current
+// Rows are kept only if their epithet's key is in `suppressed_epithets`, as few are.
+pub type Sightings {
+  pub readonly suppressed_epithets: Set<Text>,
+  by_heading: Map<Heading, List<Sighting>> = Map(),
+}
 
 // The ruling is part of this, so that a row is compared only with those that it could contradict.
-// The author is part of it just for a current genus.
-data Heading { genus: Text, epithet: Text, author: Text?, ruling: Ruling? }
+data Heading { group: Group, epithet: Text, ruling: Ruling? }
+
+// Each row is in one group of each kind.
+type Group =
+  | described_in(genus: Text)
+  | sits_in(genus: Text, author: Text)
+  | labeled_in(genus: Text, author: Text, label: Text?)
 
 data Sighting { line: Int, label: Text?, author: Text, first_year: Int, last_year: Int }
-
-fn heading_of(name: Name, way: Way, ruling: Ruling?) -> Heading {
-  epithet = name.epithet_key()
-  match way {
-    :original => Heading { genus: name.original_genus, epithet, author: none, ruling }
-    :current => Heading {
-      genus: name.current_genus,
-      epithet,
-      author: unicode.name_key(name.author),
-      ruling,
-    }
-  }
-}
 
 fn sighting_of(name: Name, line: Int) -> Sighting {
   Sighting {
@@ -37,31 +30,48 @@ fn sighting_of(name: Name, line: Int) -> Sighting {
   }
 }
 
-fn Sighting.looks_like(self, other: Sighting, way: Way) -> Bool {
+fn Sighting.looks_like(self, other: Sighting) -> Bool {
   if @last_year < other.first_year or other.last_year < @first_year { return false }
-  @label is none
-    or other.label is none
-    or @label == other.label
-    or (way == :original and @author == other.author)
+  @label is none or other.label is none or @label == other.label or @author == other.author
 }
 
-pub fn Sightings.new() -> Sightings { Sightings {} }
+// Whatever looks like the other row in this group looks like this one too.
+fn Sighting.stands_for(self, other: Sighting, group: Group) -> Bool {
+  @first_year <= other.first_year
+    and other.last_year <= @last_year
+    and @author == other.author
+    and (group is not :described_in(_) or @label == other.label)
+}
+
+pub fn Sightings.new(take suppressed_epithets: Set<Text>) -> Sightings {
+  Sightings { suppressed_epithets }
+}
+
+pub spec fn Sightings.expects(self, name: Name) -> Bool {
+  name.ruling != :suppressed or @suppressed_epithets.has(rules.headword(name))
+}
 
 pub spec fn Sightings.has(self, name: Name) -> Bool {
-  @lists(name, :original) and @lists(name, :current)
+  if not @suppressed_epithets.has(rules.headword(name)) { return name.ruling != :suppressed }
+  if not (sighting_of(name, 0) returns _) { return false }
+  sighting = sighting_of(name, 0)
+  @lists(name, :described_in(name.original_genus), sighting)
+    and @lists(name, :sits_in(name.current_genus, sighting.author), sighting)
+    and @lists(name, :labeled_in(name.current_genus, sighting.author, sighting.label), sighting)
 }
 
-spec fn Sightings.lists(self, name: Name, way: Way) -> Bool {
-  heading_of(name, way, name.ruling) returns _
-    and @by_heading.get(heading_of(name, way, name.ruling)) is some(sightings)
-    and any each in sightings {
-      sighting_of(name, each.line) returns _ and each == sighting_of(name, each.line)
-    }
+spec fn Sightings.lists(self, name: Name, group: Group, sighting: Sighting) -> Bool {
+  name.epithet_key() returns _
+    and @by_heading.get(Heading { group, epithet: name.epithet_key(), ruling: name.ruling })
+      is some(sightings)
+    and any each in sightings { each.stands_for(sighting, group) }
 }
 
 // Returns the line of the first row that looks like this one, if one of the two is suppressed and
 // the other has no ruling.
 pub fn Sightings.add(edit self, name: Name, line: Int) -> Int? {
+  proved require @expects(name)
+
   claim @has(name)
   claim every other: Name {
     if (old self).has(other) { @has(other) }
@@ -73,23 +83,52 @@ pub fn Sightings.add(edit self, name: Name, line: Int) -> Int? {
     }
   }
 
-  sighting = sighting_of(name, line)
-  original_twin = @find(name, :original, sighting)
-  current_twin = @find(name, :current, sighting)
-  @by_heading.get_or_insert(heading_of(name, :original, name.ruling), []).push(sighting)
-  @by_heading.get_or_insert(heading_of(name, :current, name.ruling), []).push(sighting)
+  if not @suppressed_epithets.has(name.epithet_key()) { return none }
 
-  if original_twin is some(one) and current_twin is some(other) { return min(one, other) }
-  original_twin else current_twin
+  sighting = sighting_of(name, line)
+  original = Group.described_in(name.original_genus)
+  current = Group.sits_in(name.current_genus, sighting.author)
+  own_label = Group.labeled_in(name.current_genus, sighting.author, sighting.label)
+  no_label = Group.labeled_in(name.current_genus, sighting.author, none)
+
+  // In a current genus, another label is enough to tell two rows apart.
+  twin = earlier(
+    @find(name, original, sighting),
+    if sighting.label is none {
+      @find(name, current, sighting)
+    } else {
+      earlier(@find(name, own_label, sighting), @find(name, no_label, sighting))
+    },
+  )
+
+  @keep(name, original, sighting)
+  @keep(name, current, sighting)
+  @keep(name, own_label, sighting)
+  twin
 }
 
-fn Sightings.find(self, name: Name, way: Way, sighting: Sighting) -> Int? {
-  opposite: Ruling? = match name.ruling {
+fn earlier(line: Int?, other_line: Int?) -> Int? {
+  if line is some(one) and other_line is some(other) { return min(one, other) }
+  line else other_line
+}
+
+fn Sightings.find(self, name: Name, group: Group, sighting: Sighting) -> Int? {
+  ruling: Ruling? = match name.ruling {
     none => :suppressed
     some(:suppressed) => none
     some(:protected) => return none
   }
 
-  sightings = try @by_heading.get(heading_of(name, way, opposite))
-  sightings.first_where(earlier => earlier.looks_like(sighting, way))?.line
+  sightings = try @by_heading.get(Heading { group, epithet: name.epithet_key(), ruling })
+  sightings.first_where(each => each.looks_like(sighting))?.line
+}
+
+fn Sightings.keep(edit self, name: Name, group: Group, sighting: Sighting) {
+  heading = Heading { group, epithet: name.epithet_key(), ruling: name.ruling }
+  edit sightings = @by_heading.get_or_insert(heading, [])
+
+  // This keeps a current genus's groups short. In an original genus it would seldom save a row.
+  if group is :described_in(_) or not sightings.any(each => each.stands_for(sighting, group)) {
+    sightings.push(sighting)
+  }
 }

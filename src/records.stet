@@ -34,9 +34,15 @@ pub fn parse(text: Str) -> List<Name> {
   var rows = read_rows(text, edit mistakes)
   mistakes.append(lexicon.share(edit rows))
 
-  var known = Register()
+  var suppressed_epithets = Set<Text>()
+  for row in rows {
+    if row.name.is_suppressed() { suppressed_epithets.add(row.name.epithet_key()) }
+  }
+
+  var known = Register(suppressed_epithets)
   spec shared = rows
   for row in take rows {
+    invariant every each in shared { known.expects(each.name) }
     invariant every added in known.names {
       any each in shared { added == Name { ..each.name, species: added.species } }
     }

@@ -15,7 +15,7 @@ pub type Register {
   next_number: Int = 0,
   species_by_id: Map<Text, FirstRow> = Map(),
   mentions_by_name: Map<Identity, List<Mention>> = Map(),
-  sightings: Sightings = Sightings(),
+  sightings: Sightings,
 }
   claim rules.is_catalog(@names)
 
@@ -39,10 +39,18 @@ fn identity_of(name: Name) -> Identity {
   }
 }
 
-pub fn Register.new() -> Register { Register {} }
+// It has to be told the `epithet_key` of each suppressed name that will be added.
+pub fn Register.new(take suppressed_epithets: Set<Text>) -> Register {
+  Register { sightings: Sightings(suppressed_epithets) }
+}
+
+pub spec fn Register.expects(self, name: Name) -> Bool { @sightings.expects(name) }
 
 // Adds the name as it is, except that this numbers its species.
 pub fn Register.add(edit self, take name: Name, line: Int) {
+  proved require @expects(name)
+
+  claim every other: Name { @expects(other) == (old self).expects(other) }
   claim if fails {
     @names == old @names
   } else {

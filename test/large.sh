@@ -69,3 +69,22 @@ echo '200,000 species from 200,000 names: 100,000 accepted, 0 undecided, 100,000
   diff - totals
 test "$(grep -c '^G.*um Adler, 1800$' checklist.txt)" -eq 50000
 test "$(tail -n 1 checklist.txt | sed 's/.*: //' | wc -w)" -eq 50000
+
+# One author's name has moved into one genus from 300,000 others, and is suppressed in half of them.
+# Labels or years tell the rows apart, and they mustn't be compared in pairs.
+awk 'BEGIN {
+  print "species_id,original_genus,epithet,author,date,current_genus,ruling"
+  print "oldest,Aus,bus,Smith,1758,Aus,"
+  for (i = 100000; i < 400000; i++) {
+    genus = "G"
+    for (at = 1; at <= 6; at++) genus = genus substr("abcdefghij", substr(i, at, 1) + 1, 1)
+    ruling = i % 2 ? "suppressed" : ""
+    if (i < 300000) printf "s%d,%s,bus,Smith,1800,Aus,%s\n", i, genus, ruling
+    else printf ",%s,bus,Smith,%d,Aus,%s\n", genus, 1900 + i % 2, ruling
+  }
+}' > moved.csv
+
+timeout 60 "$PROGRAM" moved.csv > checklist.txt
+grep 'species from' checklist.txt > totals
+echo '300,001 species from 300,001 names: 1 accepted, 0 undecided, 300,000 needing a new name.' |
+  diff - totals
