@@ -382,6 +382,22 @@ test "an adjective takes the gender of its current genus" {
     """
 }
 
+test "a direction mark in a heading doesn't turn its column off" {
+  marked = "{header.trim()},\u{202a}genus_gender\u{202c},grammar\u{200e}\n"
+  cheetah = "cheetah,Felis,jubata,Schreber,1775,Acinonyx,,masculine,adjective\n"
+  expect checklist_text(marked + cheetah) == """
+    Acinonyx jubatus (Schreber, 1775)
+        Described as Felis jubata.
+        Accepted: its only name.
+
+    1 species from 1 name: 1 accepted, 0 undecided, 0 needing a new name.
+
+    """
+
+  forms = "a,Aus,albus,Smith,1800,Aus,,,adjective\nb,Aus,alba,Jones,1850,Aus,,,adjective\n"
+  expect checklist_text(marked + forms).contains("Aus sp. [b]: NEEDS A NEW NAME")
+}
+
 test "each name agrees with its own genus, and species are in the order of their headings" {
   text = checklist_with_grammar([
     "a,Aus,alba,Smith,1800,Aus,,,",
