@@ -544,3 +544,46 @@ test "neither grammar nor genus_gender can be there twice" {
   twice = each("Grammar,grammar", "Genus gender,genus_gender")
   expect mistakes_in("{twice},{header}") == ["1: two columns have the same name"]
 }
+
+fn chars_with(property: Str) -> List<Char> {
+  ranges = unicode.property_ranges(property) else panic("Unicode has it")
+  var found = List<Char>()
+  for at in 0..ranges.size by 2 {
+    for code in ranges[at]..=ranges[at + 1] {
+      found.push(Char.of(u32(code)) else panic("it's a character"))
+    }
+  }
+
+  found
+}
+
+fn marks_and_controls() -> List<Char> {
+  chars_with("Bidi_Control") + chars_with("Cc").filter(c => not c.is_space())
+}
+
+const every_column = "genus_gender,grammar,{with_source}"
+
+const full_row =
+  "masculine,adjective,protected,Opinion 1,cheetah,Felis,jubata,Schreber,1775,Acinonyx"
+
+test "nothing invisible changes how a heading is read, wherever it is" {
+  expected = parse(every_column + full_row)
+  for invisible in marks_and_controls() + chars_with("Default_Ignorable_Code_Point") {
+    headings = every_column.char_list().map(c => "{invisible}{c}").join("")
+    expect parse(headings + full_row) == expected
+    expect parse(headings.replace("_", " {invisible} ") + full_row) == expected
+  }
+}
+
+test "but white space in a heading is a space, even if it's a control character" {
+  space = each("\t", "\u{b}", "\u{c}", "\u{85}", "\u{2028}")
+  expect parse(every_column.replace("_", space) + full_row) == parse(every_column + full_row)
+}
+
+test "a mark or a control character doesn't hide a second column, and is refused in a cell" {
+  for c in marks_and_controls() {
+    expect mistakes_in("grammar{c},{every_column}") == ["1: two columns have the same name"]
+    expect mistakes_in("{every_column}{c}{full_row}")
+      == ["2: genus_gender has a control character in it"]
+  }
+}
