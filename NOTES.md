@@ -27,11 +27,12 @@
 10. The totals agree with what's listed.
 11. `--genus` judges names against the whole file, and then picks the genus. So it needn't give what
     a file of that genus's rows alone would.
-12. A ditto mark never makes a row vanish.
+12. A ditto mark never makes a row vanish, and nothing invisible in a heading turns its column off.
 
 ## Other rules
 - Characters that can't be seen, such as a zero-width space or a soft hyphen, are dropped from cells
-  and headings. A cell with a control character, or a mark that turns text around, is refused.
+  and headings. A cell with a control character, or a mark that turns text around, is refused, but a
+  heading is read without them. White space counts as a space in both.
 - In the rule for ditto marks, any white space or invisible character counts as a space, and a lone
   carriage return as a line break. Such a cell is reported ahead of its row's other mistakes. Nothing
   below it is checked if it's a heading, or leaves its row with the wrong number of cells.

@@ -85,7 +85,7 @@ fn read_rows(text: Str, edit mistakes: List<Mistake>) -> List<Record> {
 fn open(text: Str) -> Sheet {
   var reader = csv.reader(text, ',')
   headings: List<Text> = if reader.next() {
-    reader.row.map(heading => tidy(heading).replace(" ", "_").lower_ascii())
+    reader.row.map(heading => read_heading(heading))
   } else {
     []
   }
@@ -105,6 +105,12 @@ fn open(text: Str) -> Sheet {
   }
 
   Sheet { reader, headings }
+}
+
+// A heading is never printed, so it can lose the marks and controls that a cell is refused for.
+fn read_heading(typed: Str) -> Text {
+  visible = unicode.split_where(typed, c => is_invisible(c)).join("")
+  unicode.words(visible).join("_").lower_ascii()
 }
 
 // Moves to the next row that isn't empty, or returns false if there's none. A row that may have a
