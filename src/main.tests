@@ -200,6 +200,42 @@ test "species are alphabetical whatever the capitals of their labels, and so are
     == headings + headings
 }
 
+test "Turkish capitals don't split a species, and authors are printed as typed" {
+  text = checklist_of([
+    "kırmızı,Aus,bus,Yıldırım,1990,Aus,",
+    "KIRMIZI,Aus,cus,YILDIRIM,1995,Aus,",
+    "izmir,Aus,dus,Smith,1800,Aus,",
+    "İZMİR,Aus,eus,Jones,1820,Aus,",
+  ])
+
+  expect text == """
+    Aus bus Yıldırım, 1990
+        Accepted: its oldest usable name.
+      = Aus cus YILDIRIM, 1995
+          Synonym of Aus bus Yıldırım, 1990, which is older: 1990 against 1995.
+
+    Aus dus Smith, 1800
+        Accepted: its oldest usable name.
+      = Aus eus Jones, 1820
+          Synonym of Aus dus Smith, 1800, which is older: 1800 against 1820.
+
+    2 species from 4 names: 2 accepted, 0 undecided, 0 needing a new name.
+
+    """
+}
+
+test "nor do they hide a look-alike" {
+  rows = "a,Aus,bus,Yıldırım,1990,Aus,suppressed\nb,Aus,bus,YILDIRIM,1990,Aus,\n"
+  expect samples.mistakes_in(header + rows)
+    == ["3: this has no ruling, but looks like the suppressed name on line 2"]
+}
+
+test "but a label keeps its own kind of i where it's printed and put in order" {
+  text =
+    checklist_of(["kıa,Aus,bus,Smith,1800,Aus,suppressed", "kiz,Aus,cus,Smith,1800,Aus,suppressed"])
+  expect text.ends_with("  Aus sp. [kiz]: NEEDS A NEW NAME\n  Aus sp. [kıa]: NEEDS A NEW NAME\n")
+}
+
 test "a suppressed name isn't accepted from a row that looks like it" with scenarios {
   rows = each(
     "a,Aus,bus,Linnaeus,1758,Aus,suppressed\na,Aus,bus,L.,1758,Aus,\n",
