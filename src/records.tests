@@ -587,3 +587,60 @@ test "a mark or a control character doesn't hide a second column, and is refused
       == ["2: genus_gender has a control character in it"]
   }
 }
+
+// Tries the two as labels and as authors, in each rule that compares those.
+fn expect_judged(one: Str, other: Str, are_same: Bool) {
+  names = parse("{header}{one},Aus,bus,Smith,1800,Aus,\n{other},Aus,cus,Smith,1800,Aus,")
+  expect (names[0].species == names[1].species) == are_same
+
+  refused_if_same: List<Text> = [
+    "{one},Aus,bus,Smith,1800,Aus,\n{other},Aus,bus,Smith,1800,Aus,",
+    "{one},Aus,bus,Smith,1800,Aus,suppressed\n{other},Aus,bus,Jones,1800,Aus,",
+    "{one},Aus,bus,Smith,1800,Aus,suppressed\n{other},Bus,bus,Smith,1800,Aus,",
+    "a,Aus,bus,{one},1800,Aus,\na,Aus,bus,{other},1800,Aus,",
+    "a,Aus,bus,{one},1800,Aus,suppressed\nb,Aus,bus,{other},1800,Aus,",
+    "a,Aus,bus,{one},1800,Aus,suppressed\na,Bus,bus,{other},1800,Aus,",
+  ]
+
+  for rows in refused_if_same { expect mistakes_in(header + rows).is_empty() != are_same }
+}
+
+test "a label or an author is the same in any capitals, for each letter that has them" {
+  set_time_limit(120s)
+  for letter in chars_with("Changes_When_Casemapped") {
+    word = "k{letter}"
+    for recased in [unicode.upper(word), unicode.lower(word), "k{unicode.title_char(letter)}"] {
+      expect_judged(word, recased, are_same: true)
+    }
+  }
+}
+
+// Each row has the ways to type one letter, with spaces between them.
+table Letter | ways: Str {
+  i          | "i I ı İ I\u{307} i\u{307}"
+  acute_i    | "í Í i\u{301} ı\u{301} İ\u{301}"
+  i_over_dot | "ị Ị ı\u{323} İ\u{323} I\u{323}\u{307}"
+  z          | "z Z"
+  dotted_z   | "ż Ż z\u{307}"
+  sigma      | "σ ς Σ"
+}
+
+test "two letters are the same in a label or an author just if they're one letter" {
+  (one, other) = (each(Letter.all), each(Letter.all))
+  for typed in one.ways.split(' ') {
+    for retyped in other.ways.split(' ') {
+      expect_judged("i{typed}", "İ{retyped}", are_same: one == other)
+    }
+  }
+}
+
+test "and so a word is the same however each letter is typed" (letters: List<(Letter, u8, u8)>) {
+  var one = "k", other = "K"
+  for (letter, first, second) in letters {
+    ways = letter.ways.split(' ').list()
+    one.add(ways[Int(first) % ways.size])
+    other.add(ways[Int(second) % ways.size])
+  }
+
+  expect_judged(one, other, are_same: true)
+}
