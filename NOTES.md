@@ -28,6 +28,7 @@
 11. `--genus` judges names against the whole file, and then picks the genus. So it needn't give what
     a file of that genus's rows alone would.
 12. A ditto mark never makes a row vanish, and nothing invisible in a heading turns its column off.
+13. Capitals never decide whether two labels or two authors are the same.
 
 ## Other rules
 - Characters that can't be seen, such as a zero-width space or a soft hyphen, are dropped from cells
@@ -36,6 +37,8 @@
 - In the rule for ditto marks, any white space or invisible character counts as a space, and a lone
   carriage return as a line break. Such a cell is reported ahead of its row's other mistakes. Nothing
   below it is checked if it's a heading, or leaves its row with the wrong number of cells.
+- In a label or an author, a dot that's typed separately over an i counts for nothing, as in İ. Other
+  accents count, so í isn't i. The kinds of i are still different letters for alphabetical order.
 - Two names can be homonyms if they were described in one genus, even if they've since moved apart,
   or if they sit in one genus now. A name that has left a genus doesn't clash with one that only
   moved into it.

@@ -84,6 +84,11 @@ Hyphens make no difference wherever two epithets are compared, but each is print
 order, with its own row's hyphens.
 [NOTES.md](NOTES.md) has the finer rules.
 
+### Capitals
+In judging whether two labels or two authors are the same, i, I and the Turkish ı and İ are one
+letter. So `kırmızı` and `KIRMIZI` are one label, and therefore so are `kir` and `kır`. Each is still
+printed as it was typed.
+
 ### Ditto marks
 CSV reads two ditto marks (`"`) as quotes around one cell, which would swallow a row. So a quoted cell
 is refused if it runs over several lines, holds a comma, and begins, spaces aside, with a comma or a
@@ -203,8 +208,9 @@ suppressed, and is safe from every homonym however the dates fall. Vague dates c
 
 Reading the records is also proved to end, whatever the file holds.
 
-The proofs trust Stet's libraries to ignore capitals and drop hyphens. They say nothing of a run that
-crashes or runs out of memory.
+Where these rules speak of the same species_id or author, the proofs take the program's word for it.
+That capitals never decide this is only tested. They trust Stet's libraries to ignore a genus's
+capitals and to drop hyphens, and say nothing of a run that crashes or runs out of memory.
 
 **Only tested:**
 - **Reading** the CSV, its cells and its dates, that no row is dropped, that sound records aren't
@@ -212,6 +218,7 @@ crashes or runs out of memory.
   compared with a plain model, and damaged records cause no crash. Invisible characters and extra
   columns make no difference, and an author with a year or wide parentheses is refused. With ditto
   marks in any cells of a sample sheet, it's refused or every row is read.
+- **Capitals** in labels and authors, for every letter that has them, and for each kind of i.
 - **Grammar:** the forms that `adjective` gives, where a respelled epithet's hyphens go, and that a
   gender never changes which row wins.
 - **Printing:** that every species and name is printed as it was decided, the wording of the reasons,

@@ -1,6 +1,6 @@
 // Builds the checklist of all species from their names.
 import time { Date }
-import unicode
+import ./caseless
 import ./histories
 import ./homonyms { Candidate }
 import ./names { Name }
@@ -107,7 +107,7 @@ pub fn build(names: [Name]) -> List<Entry> {
         and (other.original_genus == name.original_genus
           or other.current_genus == name.current_genus)
         and rules.share_epithet(other, name)
-        and unicode.name_key(other.author) == unicode.name_key(name.author)
+        and caseless.key(other.author) == caseless.key(name.author)
         and other.published.allows(day)
         and name.published.allows(day) {
       other.species != name.species and other.species_id != "" and name.species_id != ""

@@ -1,5 +1,5 @@
 // Finds rows that may be one name, though one is suppressed and the other has no ruling.
-import unicode
+import ./caseless
 import ./names { Name, Ruling }
 import ./rules
 
@@ -23,8 +23,8 @@ data Sighting { line: Int, label: Text?, author: Text, first_year: Int, last_yea
 fn sighting_of(name: Name, line: Int) -> Sighting {
   Sighting {
     line,
-    label: if name.species_id.is_empty() { none } else { unicode.name_key(name.species_id) },
-    author: unicode.name_key(name.author),
+    label: if name.species_id.is_empty() { none } else { caseless.key(name.species_id) },
+    author: caseless.key(name.author),
     first_year: name.published.earliest.year,
     last_year: name.published.latest.year,
   }

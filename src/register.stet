@@ -1,6 +1,6 @@
 // Collects names one row at a time. It gives each its species, and refuses any that contradicts an
 // earlier row.
-import unicode
+import ./caseless
 import ./dates { Published }
 import ./look_alikes { Sightings }
 import ./names { Name }
@@ -35,7 +35,7 @@ fn identity_of(name: Name) -> Identity {
   Identity {
     genus: name.original_genus,
     epithet: name.epithet_key(),
-    author: unicode.name_key(name.author),
+    author: caseless.key(name.author),
   }
 }
 
@@ -64,7 +64,7 @@ pub fn Register.add(edit self, take name: Name, line: Int) {
   name.species = @next_number
   @next_number += 1
   if not name.species_id.is_empty() {
-    first = @species_by_id.get_or_insert(unicode.name_key(name.species_id), FirstRow {
+    first = @species_by_id.get_or_insert(caseless.key(name.species_id), FirstRow {
       line,
       species: name.species,
       current_genus: name.current_genus,

@@ -1,14 +1,14 @@
 // The rules of naming, in the terms that the claims use. None of this runs, and it calls none of
-// the code that it's a check on.
-import unicode
+// the code that it's a check on. It shares `caseless.key` with that code, so only tests check that.
 import ./adjectives { Adjective }
+import ./caseless
 import ./names { Name }
 
 // The curator judged these two to mean the same species.
 pub spec fn share_label(a: Name, b: Name) -> Bool {
   a.species_id != ""
     and b.species_id != ""
-    and unicode.name_key(a.species_id) == unicode.name_key(b.species_id)
+    and caseless.key(a.species_id) == caseless.key(b.species_id)
 }
 
 pub spec fn is_form_of(name: Name, adjective: Adjective) -> Bool {
@@ -71,7 +71,7 @@ pub spec fn are_forms_of_one_adjective(a: Name, b: Name, names: [Name]) -> Bool 
 pub spec fn is_repeat(a: Name, b: Name) -> Bool {
   a.original_genus == b.original_genus
     and share_epithet(a, b)
-    and unicode.name_key(a.author) == unicode.name_key(b.author)
+    and caseless.key(a.author) == caseless.key(b.author)
     and not is_older(a, b)
     and not is_older(b, a)
     and (a.species_id == "" or b.species_id == "" or share_label(a, b))
@@ -82,7 +82,7 @@ pub spec fn is_repeat(a: Name, b: Name) -> Bool {
 // they only sit in one now.
 pub spec fn look_alike(a: Name, b: Name) -> Bool {
   have_two_labels = a.species_id != "" and b.species_id != "" and not share_label(a, b)
-  have_two_authors = unicode.name_key(a.author) != unicode.name_key(b.author)
+  have_two_authors = caseless.key(a.author) != caseless.key(b.author)
   share_epithet(a, b)
     and max(a.published.earliest.year, b.published.earliest.year)
       <= min(a.published.latest.year, b.published.latest.year)

@@ -10,13 +10,13 @@ spec fn is_numbered(names: [Name], species_by_id: Map<Text, FirstRow>, next_numb
     })
     and every name in names, id, first in species_by_id {
       (name.species == first.species)
-        == (name.species_id != "" and id == unicode.name_key(name.species_id))
+        == (name.species_id != "" and id == caseless.key(name.species_id))
     }
 }
 
 spec fn has_first_row(name: Name, species_by_id: Map<Text, FirstRow>) -> Bool {
   name.species_id == ""
-    or (species_by_id.get(unicode.name_key(name.species_id)) is some(first)
+    or (species_by_id.get(caseless.key(name.species_id)) is some(first)
       and first.current_genus == name.current_genus)
 }
 
