@@ -1,5 +1,6 @@
 // These tests run the real main on a simulated machine.
 import random
+import shlex
 import tasks
 import unicode
 import server/scenarios { CommandResult, run_command, start_command }
@@ -666,6 +667,25 @@ test "a genus where no species sits is named as it was typed, and exits with 2" 
     expect run_command("--genus {genus}", input: input) == CommandResult {
       exit_code: 2,
       stderr: "synonymy: no species sits in the genus \"{genus}\"\n",
+    }
+  })
+}
+
+test "its quotes and backslashes are kept, and what's unsafe is escaped once" with scenarios {
+  (genus, shown) = each(
+    (`"Panthera"`, `"Panthera"`),
+    (`Aus\bus`, `Aus\bus`),
+    (`{"Aus"}`, `{"Aus"}`),
+    ("Aus\r", `Aus\x0d`),
+    ("Aus\nBus", `Aus\x0aBus`),
+    ("\u{1b}[31mAus", `\x1b[31mAus`),
+    ("\u{202e}Aus", `\xe2\x80\xaeAus`),
+  )
+
+  with_tool(() => {
+    expect run_command(shlex.join(["--genus", genus]), input: cats_and_moth) == CommandResult {
+      exit_code: 2,
+      stderr: "synonymy: no species sits in the genus \"{shown}\"\n",
     }
   })
 }
