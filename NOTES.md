@@ -66,3 +66,5 @@
 - A gender or an adjective that disagrees with an earlier one counts for nothing while the other rows
   are checked, and nor does one in a row with a bad cell. Any other counts, even in a refused row.
 - An empty NAME for `--genus` is a wrong command line, and so is a second `--genus`.
+- If no species sits in NAME, it's repeated as typed, between double quotes. Each byte of a character
+  that's unsafe to print is escaped once, like `\x0d`. A tab is printed as itself.

@@ -77,7 +77,7 @@ fn main() -> u8 {
       records.Rejected { mistakes } => report_mistakes(mistakes)
       EmptyGenus { genus } => io.report(
         exit_empty_genus,
-        "synonymy: no species sits in the genus \"{system.unquoted_line(genus)}\"",
+        system.unquoted_line("synonymy: no species sits in the genus \"{genus}\""),
       )
     }
   }
