@@ -100,12 +100,12 @@ pub fn build(names: [Name]) -> List<Entry> {
   }
 
   // No row that could be the accepted name's own says that it's suppressed, unless the curator has
-  // labeled the two as different species.
+  // labeled the two as different species, or protected the name under another original genus.
   claim every entry in result, other in names, day: Date {
     if entry.species.verdict is :accepted(name)
         and other.ruling == :suppressed
         and (other.original_genus == name.original_genus
-          or other.current_genus == name.current_genus)
+          or (other.current_genus == name.current_genus and name.ruling is none))
         and rules.share_epithet(other, name)
         and caseless.key(other.author) == caseless.key(name.author)
         and other.published.allows(day)

@@ -131,6 +131,17 @@ test "a look-alike is reported on the later line, whichever of the two is suppre
     == ["3: this is suppressed, but looks like the name on line 2, which has no ruling"]
 }
 
+test "rows from two original genera are told apart by label, author, year or a ruling" {
+  second = each(
+    "b,Cus,bus,Smith,1800,Cus,",
+    "a,Cus,bus,Jones,1800,Cus,",
+    "a,Cus,bus,Smith,1801,Cus,",
+    "a,Cus,bus,Smith,1800,Cus,protected",
+  )
+
+  expect mistakes_in(header + "a,Aus,bus,Smith,1800,Cus,suppressed\n" + second).is_empty()
+}
+
 test "the first look-alike above a row is named, whichever genus they share" {
   same_origin = "1,Aus,bus,Jones,1758,Cus,suppressed\n"
   same_home = "1,Bus,bus,Smith,1758,Cus,suppressed\n"
