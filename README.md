@@ -98,7 +98,7 @@ long note, begin it with a word.
 
 Any other cell of several lines is read as one cell. So if a ditto mark has text after it in its own
 cell, as in `" again`, it's taken for an opening quote, and can still swallow the rows down to the
-next mark.
+next mark. A mark at the end of the header can also swallow a lone row that begins with another.
 
 ### Adjectives and genders
     species_id,original_genus,epithet,author,date,current_genus,ruling,genus_gender,grammar
