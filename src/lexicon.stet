@@ -1,7 +1,7 @@
 // What one row says of an adjective, or of the gender of a genus, holds for the whole file.
 import ./adjectives { Adjective, Gender }
 import ./names { Name }
-import ./records { Mistake, Record }
+import ./rows { Mistake, Record }
 import ./rules
 
 part proofs/lexicon

@@ -1,3 +1,4 @@
+import ./records
 import ./samples { mistakes_in }
 
 const header =

@@ -8,6 +8,7 @@ import ./checklist
 import ./names
 import ./records
 import ./report
+import ./rows { Mistake }
 
 // Prints a checklist of species from a CSV file of naming records, or from standard input.
 //
@@ -58,7 +59,7 @@ fn checklist_text(input: Str, only_genus: Text? = none) -> Text {
   report.render(entries, all_names)
 }
 
-fn report_mistakes(mistakes: [records.Mistake]) -> u8 {
+fn report_mistakes(mistakes: [Mistake]) -> u8 {
   for mistake in mistakes {
     io.print_error("synonymy: line {mistake.line}: {mistake.message}")
   }

@@ -5,11 +5,9 @@ import ./adjectives { Adjective, Gender }
 import ./dates
 import ./lexicon
 import ./names { Author, Name, Ruling }
-import ./register { BadRow, Register }
+import ./register { Register }
+import ./rows { Mistake, Record }
 import ./rules
-
-pub data Record { line: Int, name: Name }
-pub data Mistake { line: Int, message: Text }
 
 // The records can't be used. This holds every mistake that was found, and not just the first.
 pub data Rejected { mistakes: List<Mistake> }
@@ -48,7 +46,7 @@ pub fn parse(text: Str) -> List<Name> {
     }
 
     Record { line, name } = take row
-    known.add(name, line) catch BadRow { message } { mistakes.push(Mistake { line, message }) }
+    known.add(name, line) catch mistake { mistakes.push(mistake) }
   }
 
   if not mistakes.is_empty() {
@@ -61,50 +59,50 @@ pub fn parse(text: Str) -> List<Name> {
   known.into_names()
 }
 
-// Returns the rows that have no bad cell.
+// Returns the rows that are sound on their own, and adds a mistake for each of the others.
 fn read_rows(text: Str, edit mistakes: List<Mistake>) -> List<Record> {
   var rows = List<Record>()
   {
-    var sheet = open(text)
-    while sheet.next(edit mistakes) {
-      decreases sheet.reader.remaining().size
+    var sheet = Sheet(text)
+    while sheet.next() {
+      decreases sheet.unread_size()
 
-      line = sheet.reader.line
-      rows.push(Record { line, name: read_name(sheet) }) catch BadRow { message } {
-        mistakes.push(Mistake { line, message })
-      }
+      rows.push(read_row(sheet)) catch mistake { mistakes.push(mistake) }
     }
-  } catch csv.ParseError { line, kind } {
-    // The rows after broken CSV can't be told apart, so this is the last mistake to be reported.
-    mistakes.push(Mistake { line, message: "{kind.message()}" })
+  } catch mistake {
+    // Nothing can be read below a bad header or broken CSV, so this mistake is the last.
+    mistakes.push(mistake)
   }
 
   rows
 }
 
-fn open(text: Str) -> Sheet {
-  var reader = csv.reader(text, ',')
-  headings: List<Text> = if reader.next() {
-    reader.row.map(heading => read_heading(heading))
-  } else {
-    []
+fn read_row(sheet: Sheet) -> Record {
+  sheet.refuse_ditto_marks()
+  Record { line: sheet.line(), name: read_name(sheet) }
+}
+
+// Reads the header, and fails if it has a mistake.
+fn Sheet.new(text: Str) -> Sheet {
+  var sheet = Sheet { reader: csv.reader(text, ','), headings: [] }
+  if sheet.advance() {
+    sheet.headings = sheet.reader.row.map(heading => read_heading(heading))
   }
 
-  if ditto_mistake(reader) is some(mistake) { fail Rejected { mistakes: [mistake] } }
+  sheet.refuse_ditto_marks()
 
   for column in required_columns + optional_columns {
-    if headings.count(heading => heading == column) > 1 {
-      fail csv.ParseError { line: reader.line, kind: :duplicate_column }
+    if sheet.headings.count(heading => heading == column) > 1 {
+      fail sheet.mistake("two columns have the same name")
     }
   }
 
-  missing = required_columns.filter(column => not headings.has(column))
+  missing = required_columns.filter(column => not sheet.headings.has(column))
   if not missing.is_empty() {
-    message = "the header has no column for {missing.join(", ")}"
-    fail Rejected { mistakes: [Mistake { line: reader.line, message }] }
+    fail sheet.mistake("the header has no column for {missing.join(", ")}")
   }
 
-  Sheet { reader, headings }
+  sheet
 }
 
 // A heading is never printed, so it can lose the marks and controls that a cell is refused for.
@@ -113,36 +111,41 @@ fn read_heading(typed: Str) -> Text {
   unicode.words(visible).join("_").lower_ascii()
 }
 
-// Moves to the next row that isn't empty, or returns false if there's none. A row that may have a
-// ditto mark is reported and passed over.
-fn Sheet.next(edit self, edit mistakes: List<Mistake>) -> Bool {
-  claim if succeeds and result {
-    @reader.remaining().size < (old self).reader.remaining().size
-  }
+// Moves to the next row that isn't empty, or returns false if there's none. It fails if the CSV is
+// broken, and then the rows below can't be told apart.
+fn Sheet.next(edit self) -> Bool {
+  claim if succeeds and result { @unread_size() < (old self).unread_size() }
 
-  while @reader.next() {
-    invariant @reader.remaining().size <= (old self).reader.remaining().size
-
-    // This comes first, since ditto marks in two columns also leave the wrong number of cells.
-    ditto = ditto_mistake(@reader)
-    if ditto is some(mistake) { mistakes.push(mistake) }
+  while @advance() {
+    invariant @unread_size() <= (old self).unread_size()
 
     if @reader.row.size != @headings.size {
-      fail csv.ParseError { line: @reader.line, kind: :wrong_cell_count }
+      // Ditto marks in two columns leave the wrong number of cells, and are the better explanation.
+      @refuse_ditto_marks()
+      fail @mistake("a row has a different number of cells than the header")
     }
 
-    if ditto is none and @reader.row.any(cell => not tidy(cell).is_empty()) { return true }
+    if @reader.row.any(cell => not tidy(cell).is_empty()) { return true }
   }
 
   false
 }
 
-fn ditto_mistake(reader: csv.Reader) -> Mistake? {
-  if not reader.row.any(cell => may_hide_a_row(cell)) { return none }
-  Mistake {
-    line: reader.line,
-    message: "a quoted cell runs over several lines and could hide a row;"
-      + ` a ditto mark (") may be the cause`,
+fn Sheet.advance(edit self) -> Bool {
+  @reader.next() catch e { fail Mistake { line: e.line, message: "{e.kind.message()}" } }
+}
+
+spec fn Sheet.unread_size(self) -> Int { @reader.remaining().size }
+
+fn Sheet.line(self) -> Int { @reader.line }
+
+fn Sheet.mistake(self, take message: Text) -> Mistake { Mistake { line: @line(), message } }
+
+fn Sheet.refuse_ditto_marks(self) {
+  if @reader.row.any(cell => may_hide_a_row(cell)) {
+    fail @mistake(
+      `a quoted cell runs over several lines and could hide a row; a ditto mark (") may be the cause`
+    )
   }
 }
 
@@ -180,7 +183,7 @@ fn read_name(sheet: Sheet) -> Name {
   if grammar.equals_no_case_ascii("invariable") {
     name.is_invariable = true
   } else if not grammar.is_empty() {
-    name.adjective = Frozen.of(read_adjective(grammar, name.epithet))
+    name.adjective = Frozen.of(read_adjective(sheet, grammar, name.epithet))
   }
 
   name
@@ -203,7 +206,7 @@ fn cell(sheet: Sheet, column: Str) -> Text {
   at = sheet.headings.find(column) else panic("the header was checked for this column")
   text = tidy(sheet.reader.row[at])
   if text.chars.any(c => c.is_unsafe_to_print()) {
-    fail BadRow { message: "{column} has a control character in it" }
+    fail sheet.mistake("{column} has a control character in it")
   }
 
   text
@@ -213,9 +216,9 @@ fn optional_cell(sheet: Sheet, column: Str) -> Text {
   if sheet.headings.has(column) { cell(sheet, column) } else { "" }
 }
 
-fn refusal(column: Str, text: Str, expected: Str) -> BadRow {
+fn refusal(sheet: Sheet, column: Str, text: Str, expected: Str) -> Mistake {
   found = if text.is_empty() { "empty" } else { "\"{text}\"" }
-  BadRow { message: "{column} is {found}, but should be {expected}" }
+  sheet.mistake("{column} is {found}, but should be {expected}")
 }
 
 // Scientific names are held to one spelling, or a homonym could hide behind a capital or an accent.
@@ -223,7 +226,10 @@ fn is_latin_word(text: Str) -> Bool { not text.is_empty() and text.bytes.all(b =
 
 fn read_genus(sheet: Sheet, column: Str) -> Text {
   text = cell(sheet, column)
-  if not is_latin_word(text) { fail refusal(column, text, "one word of the letters a to z") }
+  if not is_latin_word(text) {
+    fail refusal(sheet, column, text, "one word of the letters a to z")
+  }
+
   text[..1].upper_ascii() + text[1..].lower_ascii()
 }
 
@@ -232,7 +238,7 @@ fn is_epithet(text: Str) -> Bool { text.split('-').all(word => is_latin_word(wor
 fn read_epithet(sheet: Sheet) -> Text {
   text = cell(sheet, "epithet")
   if not is_epithet(text) {
-    fail refusal("epithet", text, "one word of the letters a to z, such as leo or c-album")
+    fail refusal(sheet, "epithet", text, "one word of the letters a to z, such as leo or c-album")
   }
 
   text.lower_ascii()
@@ -241,7 +247,7 @@ fn read_epithet(sheet: Sheet) -> Text {
 fn read_author(sheet: Sheet) -> Author {
   text = cell(sheet, "author")
   Author.of(text)
-    else fail refusal("author", text, "a name with no year, and no parentheses around it")
+    else fail refusal(sheet, "author", text, "a name with no year, and no parentheses around it")
 }
 
 const date_forms = "like 1758, 1758-03, 1758-03-21, 1830..1835 or unknown, with years from"
@@ -249,14 +255,18 @@ const date_forms = "like 1758, 1758-03, 1758-03-21, 1830..1835 or unknown, with 
 
 fn read_date(sheet: Sheet) -> dates.Published {
   text = cell(sheet, "date")
-  dates.parse(text) else fail refusal("date", text, date_forms)
+  dates.parse(text) else fail refusal(sheet, "date", text, date_forms)
 }
 
 fn read_ruling(sheet: Sheet) -> Ruling? {
   text = cell(sheet, "ruling")
   if text.is_empty() and optional_cell(sheet, "ruling_source").is_empty() { return none }
-  ruling = Ruling.from_name(text.lower_ascii())
-    else fail refusal("ruling", text, "suppressed or protected, if there's a ruling on this name")
+  ruling = Ruling.from_name(text.lower_ascii()) else fail refusal(
+    sheet,
+    "ruling",
+    text,
+    "suppressed or protected, if there's a ruling on this name",
+  )
   ruling
 }
 
@@ -264,21 +274,22 @@ fn read_gender(sheet: Sheet) -> Gender? {
   text = optional_cell(sheet, "genus_gender")
   if text.is_empty() { return none }
   gender = Gender.from_name(text.lower_ascii())
-    else fail refusal("genus_gender", text, "masculine, feminine, neuter or empty")
+    else fail refusal(sheet, "genus_gender", text, "masculine, feminine, neuter or empty")
   gender
 }
 
-fn read_adjective(grammar: Str, epithet: Str) -> Adjective {
+fn read_adjective(sheet: Sheet, grammar: Str, epithet: Str) -> Adjective {
   if grammar.equals_no_case_ascii("adjective") {
-    return adjectives.regular(epithet) else fail BadRow {
-      message: "grammar is \"{grammar}\", but the ending of {epithet} doesn't show how it changes,"
-        + " so give the three forms, like niger/nigra/nigrum",
-    }
+    return adjectives.regular(epithet) else fail sheet.mistake(
+      "grammar is \"{grammar}\", but the ending of {epithet} doesn't show how it changes,"
+        + " so give the three forms, like niger/nigra/nigrum"
+    )
   }
 
   forms = grammar.split('/').map(form => form.lower_ascii())
   if forms.size != 3 or not forms.all(form => is_epithet(form)) {
     fail refusal(
+      sheet,
       "grammar",
       grammar,
       "adjective, invariable, three forms like niger/nigra/nigrum, or empty",
@@ -287,7 +298,12 @@ fn read_adjective(grammar: Str, epithet: Str) -> Adjective {
 
   adjective = Adjective(forms[0], forms[1], forms[2])
   if not adjective.has(epithet) {
-    fail refusal("grammar", grammar, "three forms that include this row's epithet, {epithet}")
+    fail refusal(
+      sheet,
+      "grammar",
+      grammar,
+      "three forms that include this row's epithet, {epithet}",
+    )
   }
 
   adjective

@@ -4,11 +4,10 @@ import ./caseless
 import ./dates { Published }
 import ./look_alikes { Sightings }
 import ./names { Name }
+import ./rows { Mistake }
 import ./rules
 
 part proofs/register
-
-pub data BadRow { message: Text }
 
 pub type Register {
   pub readonly names: List<Name> = [],
@@ -70,7 +69,7 @@ pub fn Register.add(edit self, take name: Name, line: Int) {
       current_genus: name.current_genus,
     })
 
-    refuse_other_genus(name, first)
+    refuse_other_genus(name, line, first)
     name.species = first.species
   }
 
@@ -88,13 +87,17 @@ pub fn Register.add(edit self, take name: Name, line: Int) {
   prove every earlier in @names { not rules.is_repeat(name, earlier) }
 
   // This comes last, so that a repeat is reported as one, even if it repeats a look-alike.
-  if twin_line is some(twin) { fail BadRow { message: look_alike_message(name, twin) } }
+  if twin_line is some(twin) {
+    fail Mistake { line, message: look_alike_message(name, twin) }
+  }
+
   @names.push(name)
 }
 
-fn refuse_other_genus(name: Name, first: FirstRow) {
+fn refuse_other_genus(name: Name, line: Int, first: FirstRow) {
   if first.current_genus != name.current_genus {
-    fail BadRow {
+    fail Mistake {
+      line,
       message: "current_genus is {name.current_genus}, but line {first.line} puts the same species"
         + " in {first.current_genus}",
     }
@@ -116,7 +119,7 @@ fn refuse_repeat(edit mentions_by_name: Map<Identity, List<Mention>>, name: Name
   for earlier in mentions {
     may_be_one_species = earlier.species is none or species is none or earlier.species == species
     if may_be_one_species and earlier.published.overlaps(name.published) {
-      fail BadRow { message: repeat_message(earlier, name.published) }
+      fail Mistake { line, message: repeat_message(earlier, name.published) }
     }
   }
 
