@@ -1,4 +1,6 @@
 import random
+import unicode
+import ./adjectives { Adjective }
 import ./samples { ditto_message, mistakes_in, name }
 
 const header = "species_id,original_genus,epithet,author,date,current_genus,ruling\n"
