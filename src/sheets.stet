@@ -1,6 +1,7 @@
 // Walks a CSV file one row at a time, and finds each cell by its column's heading.
 import csv
 import unicode
+import ./invisible
 import ./rows { Mistake }
 
 // `ruling` is required even if it's empty, or a slip in its heading would drop every ruling.
@@ -36,10 +37,8 @@ pub fn Sheet.new(text: Str) -> Sheet {
   sheet
 }
 
-// A heading is never printed, so it can lose the marks and controls that a cell is refused for.
 fn read_heading(typed: Str) -> Text {
-  visible = unicode.split_where(typed, c => is_invisible(c)).join("")
-  unicode.words(visible).join("_").lower_ascii()
+  unicode.words(invisible.drop_all(typed)).join("_").lower_ascii()
 }
 
 // Moves to the next row that isn't empty, or returns false if there's none. It fails if the CSV is
@@ -56,7 +55,7 @@ pub fn Sheet.next(edit self) -> Bool {
       fail @mistake("a row has a different number of cells than the header")
     }
 
-    if @reader.row.any(cell => not tidy(cell).is_empty()) { return true }
+    if @reader.row.any(cell => not cell_text(cell).is_empty()) { return true }
   }
 
   false
@@ -72,10 +71,10 @@ pub fn Sheet.line(self) -> Int { @reader.line }
 
 pub fn Sheet.mistake(self, take message: Text) -> Mistake { Mistake { line: @line(), message } }
 
-// Returns the cell tidied, so that it's safe to print on one line.
+// Returns the current row's cell, which is safe to print on one line.
 pub fn Sheet.cell(self, column: Str) -> Text {
   at = @headings.find(column) else panic("the header was checked for this column")
-  text = tidy(@reader.row[at])
+  text = cell_text(@reader.row[at])
   if text.chars.any(c => c.is_unsafe_to_print()) {
     fail @mistake("{column} has a control character in it")
   }
@@ -86,6 +85,9 @@ pub fn Sheet.cell(self, column: Str) -> Text {
 pub fn Sheet.optional_cell(self, column: Str) -> Text {
   if @headings.has(column) { @cell(column) } else { "" }
 }
+
+// Returns the cell as it looks, with single spaces.
+fn cell_text(typed: Str) -> Text { unicode.words(invisible.drop_harmless(typed)).join(" ") }
 
 pub fn Sheet.refuse_ditto_marks(self) {
   if @reader.row.any(cell => may_hide_a_row(cell)) {
@@ -103,22 +105,5 @@ const cell_ends = ascii_set(",\r\n")
 fn may_hide_a_row(cell: Str) -> Bool {
   if not cell.has(',') or cell.bytes.find_in(line_breaks) is none { return false }
   cell.split_in(cell_ends).first() is some(start)
-    and start.chars.all(c => c.is_space() or is_invisible(c))
-}
-
-// Direction marks are among the characters that Unicode calls ignorable. White space isn't.
-fn is_invisible(c: Char) -> Bool {
-  unicode.is_default_ignorable(c) or (unicode.category(c) == :control and not c.is_space())
-}
-
-// Returns the text as it looks, with single spaces. What the curator can't see mustn't decide
-// anything. A mark that turns text around does change its look, so that's left for `cell` to
-// refuse.
-fn tidy(typed: Str) -> Text {
-  var visible = ""
-  for c in typed.chars {
-    if not unicode.is_default_ignorable(c) or c.is_unsafe_to_print() { visible.push_char(c) }
-  }
-
-  unicode.words(visible).join(" ")
+    and invisible.drop_all(start).chars.all(c => c.is_space())
 }
