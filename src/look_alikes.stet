@@ -3,21 +3,7 @@ import ./caseless
 import ./names { Name, Ruling }
 import ./rules
 
-// Rows are kept only if their epithet's key is in `suppressed_epithets`, as few are.
-pub type Sightings {
-  pub readonly suppressed_epithets: Set<Text>,
-  by_heading: Map<Heading, List<Sighting>> = Map(),
-}
-
-// The ruling is part of this, so that a row is compared only with those that it could contradict.
-data Heading { group: Group, epithet: Text, ruling: Ruling? }
-
-// Each row is in one group of each kind.
-type Group =
-  | described_in(genus: Text)
-  | sits_in(genus: Text, author: Text)
-  | labeled_in(genus: Text, author: Text, label: Text?)
-
+// What's compared of a row, beyond its epithet and its genera.
 data Sighting { line: Int, label: Text?, author: Text, first_year: Int, last_year: Int }
 
 fn sighting_of(name: Name, line: Int) -> Sighting {
@@ -30,12 +16,44 @@ fn sighting_of(name: Name, line: Int) -> Sighting {
   }
 }
 
-fn Sighting.looks_like(self, other: Sighting) -> Bool {
+type SharedGenus = original | current
+
+// This is the whole rule, for two rows that have one epithet and share a genus.
+fn Sighting.looks_like(self, other: Sighting, shared_genus: SharedGenus) -> Bool {
   if @last_year < other.first_year or other.last_year < @first_year { return false }
-  @label is none or other.label is none or @label == other.label or @author == other.author
+  may_be_one_species = @label is none or other.label is none or @label == other.label
+  match shared_genus {
+    :original => may_be_one_species or @author == other.author
+    :current => may_be_one_species and @author == other.author
+  }
 }
 
-// Whatever looks like the other row in this group looks like this one too.
+// The rest of this file only saves comparing each row with all the others. A row is filed in one
+// group of each kind, and its look-alikes are sought in just the groups that could hold them.
+type Group =
+  // Every row searches this, for those that share its original genus.
+  | described_in(genus: Text)
+  // A row with no label searches this, for those that share its current genus.
+  | sits_in(genus: Text, author: Text)
+  // A row with a label searches two of these instead, its own and the one with none. So it passes
+  // over the other species in its current genus.
+  | labeled_in(genus: Text, author: Text, label: Text?)
+
+table shared_genus_of(group: Group) -> SharedGenus {
+  :described_in(_)                       => :original
+  :sits_in(_, _) or :labeled_in(_, _, _) => :current
+}
+
+// The ruling is part of this, so that a row is compared only with those that it could contradict.
+data GroupKey { group: Group, epithet: Text, ruling: Ruling? }
+
+// Rows are kept only if their epithet's key is in `suppressed_epithets`, as few are.
+pub type Sightings {
+  pub readonly suppressed_epithets: Set<Text>,
+  by_group: Map<GroupKey, List<Sighting>> = Map(),
+}
+
+// Any search of this group that would find the other row finds this one too.
 fn Sighting.stands_for(self, other: Sighting, group: Group) -> Bool {
   @first_year <= other.first_year
     and other.last_year <= @last_year
@@ -62,7 +80,7 @@ pub spec fn Sightings.has(self, name: Name) -> Bool {
 
 spec fn Sightings.lists(self, name: Name, group: Group, sighting: Sighting) -> Bool {
   name.epithet_key() returns _
-    and @by_heading.get(Heading { group, epithet: name.epithet_key(), ruling: name.ruling })
+    and @by_group.get(GroupKey { group, epithet: name.epithet_key(), ruling: name.ruling })
       is some(sightings)
     and any each in sightings { each.stands_for(sighting, group) }
 }
@@ -91,7 +109,6 @@ pub fn Sightings.add(edit self, name: Name, line: Int) -> Int? {
   own_label = Group.labeled_in(name.current_genus, sighting.author, sighting.label)
   no_label = Group.labeled_in(name.current_genus, sighting.author, none)
 
-  // In a current genus, another label is enough to tell two rows apart.
   twin = earlier(
     @find(name, original, sighting),
     if sighting.label is none {
@@ -119,13 +136,14 @@ fn Sightings.find(self, name: Name, group: Group, sighting: Sighting) -> Int? {
     some(:protected) => return none
   }
 
-  sightings = try @by_heading.get(Heading { group, epithet: name.epithet_key(), ruling })
-  sightings.first_where(each => each.looks_like(sighting))?.line
+  sightings = try @by_group.get(GroupKey { group, epithet: name.epithet_key(), ruling })
+  shared_genus = shared_genus_of(group)
+  sightings.first_where(each => each.looks_like(sighting, shared_genus))?.line
 }
 
 fn Sightings.keep(edit self, name: Name, group: Group, sighting: Sighting) {
-  heading = Heading { group, epithet: name.epithet_key(), ruling: name.ruling }
-  edit sightings = @by_heading.get_or_insert(heading, [])
+  key = GroupKey { group, epithet: name.epithet_key(), ruling: name.ruling }
+  edit sightings = @by_group.get_or_insert(key, [])
 
   // This keeps a current genus's groups short. In an original genus it would seldom save a row.
   if group is :described_in(_) or not sightings.any(each => each.stands_for(sighting, group)) {
