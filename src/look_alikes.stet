@@ -1,6 +1,7 @@
 // Finds rows that may be one name, though one is suppressed and the other has no ruling.
 import ./caseless
 import ./names { Name, Ruling }
+import ./rows { Record }
 import ./rules
 
 // What's compared of a row, beyond its epithet and its genera.
@@ -47,10 +48,23 @@ table shared_genus_of(group: Group) -> SharedGenus {
 // The ruling is part of this, so that a row is compared only with those that it could contradict.
 data GroupKey { group: Group, epithet: Text, ruling: Ruling? }
 
-// Rows are kept only if their epithet's key is in `suppressed_epithets`, as few are.
+// A row can only contradict another if some row suppresses its epithet. Few epithets are, so it
+// saves time to keep just those rows.
 pub type Sightings {
   pub readonly suppressed_epithets: Set<Text>,
   by_group: Map<GroupKey, List<Sighting>> = Map(),
+}
+
+// `rows` are all those that will be added, since an epithet may be suppressed in the last.
+pub fn Sightings.expecting(rows: [Record]) -> Sightings {
+  claim every row in rows { result.expects(row.name) }
+
+  var suppressed_epithets = Set<Text>()
+  for row in rows {
+    if row.name.is_suppressed() { suppressed_epithets.add(row.name.epithet_key()) }
+  }
+
+  Sightings { suppressed_epithets }
 }
 
 // Any search of this group that would find the other row finds this one too.
@@ -59,10 +73,6 @@ fn Sighting.stands_for(self, other: Sighting, group: Group) -> Bool {
     and other.last_year <= @last_year
     and @author == other.author
     and (group is not :described_in(_) or @label == other.label)
-}
-
-pub fn Sightings.new(take suppressed_epithets: Set<Text>) -> Sightings {
-  Sightings { suppressed_epithets }
 }
 
 pub spec fn Sightings.expects(self, name: Name) -> Bool {

@@ -21,12 +21,7 @@ pub fn parse(text: Str) -> List<Name> {
   var rows = read_rows(text, edit mistakes)
   mistakes.append(lexicon.share(edit rows))
 
-  var suppressed_epithets = Set<Text>()
-  for row in rows {
-    if row.name.is_suppressed() { suppressed_epithets.add(row.name.epithet_key()) }
-  }
-
-  var known = Register(suppressed_epithets)
+  var known = Register.expecting(rows)
   spec shared = rows
   for row in take rows {
     invariant every each in shared { known.expects(each.name) }

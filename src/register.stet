@@ -4,7 +4,7 @@ import ./caseless
 import ./dates { Published }
 import ./look_alikes { Sightings }
 import ./names { Name }
-import ./rows { Mistake }
+import ./rows { Mistake, Record }
 import ./rules
 
 part proofs/register
@@ -38,9 +38,11 @@ fn identity_of(name: Name) -> Identity {
   }
 }
 
-// It has to be told the `epithet_key` of each suppressed name that will be added.
-pub fn Register.new(take suppressed_epithets: Set<Text>) -> Register {
-  Register { sightings: Sightings(suppressed_epithets) }
+// Returns an empty register, to which any of these rows may be added.
+pub fn Register.expecting(rows: [Record]) -> Register {
+  claim result.names.is_empty() and every row in rows { result.expects(row.name) }
+
+  Register { sightings: Sightings.expecting(rows) }
 }
 
 pub spec fn Register.expects(self, name: Name) -> Bool { @sightings.expects(name) }
