@@ -5,12 +5,12 @@ import ./rows { Record }
 import ./rules
 
 // What's compared of a row, beyond its epithet and its genera.
-data Sighting { line: Int, label: Text?, author: Text, first_year: Int, last_year: Int }
+data Sighting { line: Int, species: Int?, author: Text, first_year: Int, last_year: Int }
 
 fn sighting_of(name: Name, line: Int) -> Sighting {
   Sighting {
     line,
-    label: if name.species_id.is_empty() { none } else { caseless.key(name.species_id) },
+    species: name.labeled_species(),
     author: caseless.key(name.author),
     first_year: name.published.earliest.year,
     last_year: name.published.latest.year,
@@ -22,7 +22,7 @@ type SharedGenus = original | current
 // This is the whole rule, for two rows that have one epithet and share a genus.
 fn Sighting.looks_like(self, other: Sighting, shared_genus: SharedGenus) -> Bool {
   if @last_year < other.first_year or other.last_year < @first_year { return false }
-  may_be_one_species = @label is none or other.label is none or @label == other.label
+  may_be_one_species = names.may_be_one_species(@species, other.species)
   match shared_genus {
     :original => may_be_one_species or @author == other.author
     :current => may_be_one_species and @author == other.author
@@ -38,7 +38,7 @@ type Group =
   | sits_in(genus: Text, author: Text)
   // A row with a label searches two of these instead, its own and the one with none. So it passes
   // over the other species in its current genus.
-  | labeled_in(genus: Text, author: Text, label: Text?)
+  | labeled_in(genus: Text, author: Text, species: Int?)
 
 table shared_genus_of(group: Group) -> SharedGenus {
   :described_in(_)                       => :original
@@ -72,7 +72,7 @@ fn Sighting.stands_for(self, other: Sighting, group: Group) -> Bool {
   @first_year <= other.first_year
     and other.last_year <= @last_year
     and @author == other.author
-    and (group is not :described_in(_) or @label == other.label)
+    and (group is not :described_in(_) or @species == other.species)
 }
 
 pub spec fn Sightings.expects(self, name: Name) -> Bool {
@@ -85,7 +85,7 @@ pub spec fn Sightings.has(self, name: Name) -> Bool {
   sighting = sighting_of(name, 0)
   @lists(name, :described_in(name.original_genus), sighting)
     and @lists(name, :sits_in(name.current_genus, sighting.author), sighting)
-    and @lists(name, :labeled_in(name.current_genus, sighting.author, sighting.label), sighting)
+    and @lists(name, :labeled_in(name.current_genus, sighting.author, sighting.species), sighting)
 }
 
 spec fn Sightings.lists(self, name: Name, group: Group, sighting: Sighting) -> Bool {
@@ -95,8 +95,12 @@ spec fn Sightings.lists(self, name: Name, group: Group, sighting: Sighting) -> B
     and any each in sightings { each.stands_for(sighting, group) }
 }
 
+spec fn is_numbered_like(name: Name, other: Name) -> Bool {
+  if rules.share_label(name, other) { name.species == other.species }
+}
+
 // Returns the line of the first row that looks like this one, if one of the two is suppressed and
-// the other has no ruling.
+// the other has no ruling. The name's species has to be numbered already.
 pub fn Sightings.add(edit self, name: Name, line: Int) -> Int? {
   proved require @expects(name)
 
@@ -106,7 +110,7 @@ pub fn Sightings.add(edit self, name: Name, line: Int) -> Int? {
   }
 
   claim every other: Name {
-    if result is none and (old self).has(other) {
+    if result is none and (old self).has(other) and is_numbered_like(name, other) {
       not rules.escapes_ruling(name, other) and not rules.escapes_ruling(other, name)
     }
   }
@@ -116,12 +120,12 @@ pub fn Sightings.add(edit self, name: Name, line: Int) -> Int? {
   sighting = sighting_of(name, line)
   original = Group.described_in(name.original_genus)
   current = Group.sits_in(name.current_genus, sighting.author)
-  own_label = Group.labeled_in(name.current_genus, sighting.author, sighting.label)
+  own_label = Group.labeled_in(name.current_genus, sighting.author, sighting.species)
   no_label = Group.labeled_in(name.current_genus, sighting.author, none)
 
   twin = earlier(
     @find(name, original, sighting),
-    if sighting.label is none {
+    if sighting.species is none {
       @find(name, current, sighting)
     } else {
       earlier(@find(name, own_label, sighting), @find(name, no_label, sighting))

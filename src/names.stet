@@ -37,6 +37,16 @@ pub fn Name.epithet_key(self) -> Text {
   if @adjective is some(adjective) { adjective.masculine } else { @epithet.replace("-", "") }
 }
 
+// Returns none if the curator gave the name no species_id.
+pub fn Name.labeled_species(self) -> Int? {
+  if @species_id.is_empty() { none } else { @species }
+}
+
+// Compares two names' `labeled_species`. It takes two different labels to rule one species out.
+pub fn may_be_one_species(one: Int?, other: Int?) -> Bool {
+  one is none or other is none or one == other
+}
+
 pub fn Name.is_suppressed(self) -> Bool { @ruling == :suppressed }
 
 pub fn Name.is_protected(self) -> Bool { @ruling == :protected }

@@ -59,11 +59,9 @@ pub fn Register.add(edit self, take name: Name, line: Int) {
       and @names == old @names + [Name { ..old name, species: added.species }]
   }
 
-  // The row is sighted even if it's refused below, so that its look-alikes are reported too.
-  twin_line = @sightings.add(name, line)
-
   name.species = @next_number
   @next_number += 1
+  var wrong_genus: Mistake? = none
   if not name.species_id.is_empty() {
     first = @species_by_id.get_or_insert(caseless.key(name.species_id), FirstRow {
       line,
@@ -71,9 +69,13 @@ pub fn Register.add(edit self, take name: Name, line: Int) {
       current_genus: name.current_genus,
     })
 
-    refuse_other_genus(name, line, first)
     name.species = first.species
+    wrong_genus = genus_mistake(name, line, first)
   }
+
+  // The row is sighted even if it's refused below, so that its look-alikes are reported too.
+  twin_line = @sightings.add(name, line)
+  if wrong_genus is some(mistake) { fail mistake }
 
   spec before = @mentions_by_name
   prove every earlier in @names { is_mentioned(earlier, before) }
@@ -96,13 +98,12 @@ pub fn Register.add(edit self, take name: Name, line: Int) {
   @names.push(name)
 }
 
-fn refuse_other_genus(name: Name, line: Int, first: FirstRow) {
-  if first.current_genus != name.current_genus {
-    fail Mistake {
-      line,
-      message: "current_genus is {name.current_genus}, but line {first.line} puts the same species"
-        + " in {first.current_genus}",
-    }
+fn genus_mistake(name: Name, line: Int, first: FirstRow) -> Mistake? {
+  if first.current_genus == name.current_genus { return none }
+  Mistake {
+    line,
+    message: "current_genus is {name.current_genus}, but line {first.line} puts the same species"
+      + " in {first.current_genus}",
   }
 }
 
@@ -116,10 +117,10 @@ fn refuse_repeat(edit mentions_by_name: Map<Identity, List<Mention>>, name: Name
     }
   }
 
-  species: Int? = if name.species_id.is_empty() { none } else { name.species }
+  species = name.labeled_species()
   edit mentions = mentions_by_name.get_or_insert(identity_of(name), [])
   for earlier in mentions {
-    may_be_one_species = earlier.species is none or species is none or earlier.species == species
+    may_be_one_species = names.may_be_one_species(earlier.species, species)
     if may_be_one_species and earlier.published.overlaps(name.published) {
       fail Mistake { line, message: repeat_message(earlier, name.published) }
     }
