@@ -51,12 +51,11 @@ fn read_input(options: Options) -> List<u8> {
 fn checklist_text(input: Str, only_genus: Text? = none) -> Text {
   var all_names = records.parse(input)
   names.sort(edit all_names)
-  genus = only_genus else return report.render(checklist.build(all_names), all_names)
+  genus = only_genus else return report.render(checklist.build(all_names))
 
   entries = checklist.build_genus(all_names, genus)
   if entries.is_empty() { fail EmptyGenus { genus } }
-  all_names.retain(name => name.sits_in(genus))
-  report.render(entries, all_names)
+  report.render(entries)
 }
 
 fn report_mistakes(mistakes: [Mistake]) -> u8 {

@@ -29,6 +29,14 @@ pub fn Species.name_count(self) -> Int {
   }
 }
 
+pub fn Species.any_name(self, matches: fn(Name) -> Bool) -> Bool {
+  @synonyms.any(synonym => matches(synonym.name)) or match @verdict {
+    :accepted(name) => matches(name)
+    :undecided(contenders) => contenders.any(each => matches(each.name))
+    :needs_new_name => false
+  }
+}
+
 // The name is accepted, or still in contention.
 pub spec fn Verdict.favors(self, name: Name) -> Bool {
   match self {

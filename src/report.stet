@@ -6,9 +6,9 @@ import ./names { Name }
 import ./priority { Loss }
 
 // The species are in alphabetical order. Those that aren't settled are listed again at the end.
-pub fn render(entries: [Entry], listed_names: [Name]) -> Text {
+pub fn render(entries: [Entry]) -> Text {
   var sections = alphabetical(entries.map(entry => section(entry)))
-  sections.push(summary(entries) + unchecked_endings(listed_names))
+  sections.push(summary(entries) + unchecked_endings(entries))
   sections.join("\n")
 }
 
@@ -143,12 +143,14 @@ fn summary(entries: [Entry]) -> Text {
   "{totals}For your attention:\n{alphabetical(unsettled).join("")}"
 }
 
-fn unchecked_endings(listed_names: [Name]) -> Text {
+fn has_unchecked_ending(name: Name) -> Bool {
+  name.adjective is not none and not name.is_invariable and name.gender is none
+}
+
+fn unchecked_endings(entries: [Entry]) -> Text {
   var genera = Set<Text>()
-  for name in listed_names {
-    if name.adjective is not none and not name.is_invariable and name.gender is none {
-      genera.add(name.current_genus)
-    }
+  for entry in entries {
+    if entry.species.any_name(has_unchecked_ending) { genera.add(entry.first.current_genus) }
   }
 
   if genera.is_empty() { return "" }
