@@ -1,4 +1,6 @@
 // Epithets that are adjectives, and so have a form for each gender.
+import ./hyphens
+
 part proofs/adjectives
 
 pub type Gender = masculine | feminine | neuter
@@ -10,9 +12,9 @@ pub data Adjective { masculine: Form, feminine: Form, neuter: Form }
 
 pub fn Adjective.new(masculine: Str, feminine: Str, neuter: Str) -> Adjective {
   Adjective {
-    masculine: masculine.replace("-", ""),
-    feminine: feminine.replace("-", ""),
-    neuter: neuter.replace("-", ""),
+    masculine: hyphens.drop(masculine),
+    feminine: hyphens.drop(feminine),
+    neuter: hyphens.drop(neuter),
   }
 }
 
@@ -26,11 +28,11 @@ pub fn Adjective.form(self, gender: Gender) -> Form {
 
 pub fn Adjective.forms(self) -> List<Text> { [@masculine, @feminine, @neuter] }
 
-pub fn Adjective.has(self, epithet: Str) -> Bool { @forms().has(epithet.replace("-", "")) }
+pub fn Adjective.has(self, epithet: Str) -> Bool { @forms().has(hyphens.drop(epithet)) }
 
 // Returns none if the ending doesn't show what the other forms are.
 pub fn regular(epithet: Str) -> Adjective? {
-  letters = epithet.replace("-", "")
+  letters = hyphens.drop(epithet)
 
   // -ae is a genitive, and nigra gives niger where obscura gives obscurus.
   if ["ae", "ra", "rum"].any(ending => letters.ends_with(ending)) { return none }

@@ -1,5 +1,6 @@
 // What one row says of an adjective, or of the gender of a genus, holds for the whole file.
 import ./adjectives { Adjective, Gender }
+import ./hyphens
 import ./names { Name }
 import ./rows { Mistake, Record }
 import ./rules
@@ -109,5 +110,5 @@ fn Lexicon.add_adjective(edit self, row: Record) -> Mistake? {
 
 fn Lexicon.fill_in(self, edit name: Name) {
   name.gender = @genders_by_genus.get(name.current_genus)?.gender
-  name.adjective = @adjectives_by_form.get(name.epithet.replace("-", ""))?.adjective
+  name.adjective = @adjectives_by_form.get(hyphens.drop(name.epithet))?.adjective
 }

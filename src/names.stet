@@ -2,6 +2,7 @@
 import unicode
 import ./adjectives { Adjective, Gender }
 import ./dates { Published }
+import ./hyphens
 import ./rules
 
 // An author who came with parentheses would make an unmoved species look moved, and one who came
@@ -34,7 +35,7 @@ pub data Name {
 
 // Two epithets are identical if they differ only by hyphens, or are forms of one adjective.
 pub fn Name.epithet_key(self) -> Text {
-  if @adjective is some(adjective) { adjective.masculine } else { @epithet.replace("-", "") }
+  if @adjective is some(adjective) { adjective.masculine } else { hyphens.drop(@epithet) }
 }
 
 // Returns none if the curator gave the name no species_id.
