@@ -67,12 +67,13 @@ pub fn Sightings.expecting(rows: [Record]) -> Sightings {
   Sightings { suppressed_epithets }
 }
 
-// Any search of this group that would find the other row finds this one too.
+// Any search of this group that would find the other row finds this one too. Their labels make
+// no difference in `sits_in`, since only a row with no label searches that.
 fn Sighting.stands_for(self, other: Sighting, group: Group) -> Bool {
   @first_year <= other.first_year
     and other.last_year <= @last_year
     and @author == other.author
-    and (group is not :described_in(_) or @species == other.species)
+    and (group is :sits_in(_, _) or @species == other.species)
 }
 
 pub spec fn Sightings.expects(self, name: Name) -> Bool {

@@ -107,15 +107,7 @@ proof fn accepted_names_stay_apart(entries: [Entry], names: [Name]) {
     entries[i].first.species != entries[j].first.species
   }
 
-  claim every i in 0..entries.size, j in 0..i {
-    if entries[i].species.verdict is :accepted(a)
-        and entries[j].species.verdict is :accepted(b)
-        and a.current_genus == b.current_genus {
-      a.epithet.replace("-", "") != b.epithet.replace("-", "")
-        and a.cited_epithet().replace("-", "") != b.cited_epithet().replace("-", "")
-        and not rules.are_forms_of_one_adjective(a, b, names)
-    }
-  }
+  claim keeps_accepted_names_apart(entries, names)
 }
 
 // The entry lists only names of its own species. They include `first`, and all sit where it does.
