@@ -1,10 +1,7 @@
 import ./records
-import ./samples { mistakes_in }
+import ./samples { header_with_grammar, mistakes_in }
 
-const header =
-  "species_id,original_genus,epithet,author,date,current_genus,ruling,genus_gender,grammar\n"
-
-fn mistakes_of(rows: [Str]) -> List<Text> { mistakes_in(header + rows.join("\n")) }
+fn mistakes_of(rows: [Str]) -> List<Text> { mistakes_in(header_with_grammar + rows.join("\n")) }
 
 test "an adjective reaches each row that's spelled like one of its forms, above or below" {
   rows = [
@@ -14,7 +11,7 @@ test "an adjective reaches each row that's spelled like one of its forms, above 
     ",Dus,nigrus,Smith,1800,Dus,,,",
   ]
 
-  expect records.parse(header + rows.join("\n")).map(name => name.epithet_key())
+  expect records.parse(header_with_grammar + rows.join("\n")).map(name => name.epithet_key())
     == ["niger", "niger", "niger", "nigrus"]
 }
 
@@ -86,7 +83,7 @@ test "a gender reaches each row of its current genus, and no other" {
     ",Aus,tertius,Smith,1800,Bus,,,",
   ]
 
-  expect records.parse(header + rows.join("\n")).map(name => name.gender)
+  expect records.parse(header_with_grammar + rows.join("\n")).map(name => name.gender)
     == [:feminine, :feminine, none]
 }
 

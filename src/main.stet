@@ -36,7 +36,7 @@ Options is cli.Cli { file as "FILE", genus as "--genus NAME" }
 type GenusName = Text where not it.is_empty(), "can't be empty"
 
 // No species sits in this genus, which is spelled as it was typed.
-data EmptyGenus { genus: Text }
+pub data EmptyGenus { genus: Text }
 
 const exit_bad_records: u8 = 1
 const exit_unreadable: u8 = 2
@@ -48,7 +48,7 @@ fn read_input(options: Options) -> List<u8> {
   io.reader_or_stdin(path).read_all()
 }
 
-fn checklist_text(input: Str, only_genus: Text? = none) -> Text {
+pub fn checklist_text(input: Str, only_genus: Text? = none) -> Text {
   var all_names = records.parse(input)
   names.sort(edit all_names)
   genus = only_genus else return report.render(checklist.build(all_names))
@@ -66,7 +66,7 @@ fn report_mistakes(mistakes: [Mistake]) -> u8 {
   exit_bad_records
 }
 
-fn main() -> u8 {
+pub fn main() -> u8 {
   options = cli.read<Options>("synonymy", reject_repeats: true) catch e { return cli.report(e) }
   bytes = read_input(options) catch e { return io.report(exit_unreadable, "synonymy: {e}") }
   input = bytes.utf8()

@@ -2,26 +2,17 @@
 import random
 import shlex
 import tasks
-import unicode
 import server/scenarios { CommandResult, run_command, start_command }
 import ./model { Taxon, World }
-import ./samples { ditto_message }
-import ./wording
-
-const example: [u8] = embed "../test/example.csv"
-const example_checklist: [u8] = embed "../test/example.txt"
-
-const header = "species_id,original_genus,epithet,author,date,current_genus,ruling\n"
-
-fn text_of(bytes: [u8]) -> Text { bytes.utf8() else panic("the example is UTF-8") }
-
-fn with_tool(scene: fn()) {
-  scenarios.run(main, autostart: false, files: [("example.csv", text_of(example))], scene)
+import ./samples {
+  chars_with, checklist_of, ditto_message, example, example_checklist, header, header_with_grammar,
+  with_tool,
 }
+import ./wording
 
 test "the example is read from a file or from standard input" with scenarios {
   with_tool(() => {
-    expected = CommandResult { stdout: text_of(example_checklist) }
+    expected = CommandResult { stdout: example_checklist }
     expect run_command("example.csv") == expected
     expect run_command("", input: example) == expected
     expect run_command("-", input: example) == expected
@@ -68,7 +59,7 @@ test "a reader that goes away ends the tool with 141" with scenarios {
 
 // Changes one byte of the example, or cuts it off there.
 test "damaged records are read or refused, with no panic or hang" (position: u16, new_byte: u8?) {
-  var input = copy example
+  var input = copy example.bytes
   index = Int(position) % input.size
   if new_byte is some(byte) { input[index] = byte } else { input.truncate(index) }
   _ = tasks.isolated(limits: tasks.Limits { cpu: :total(1s), memory: 1 << 28 }, () => {
@@ -76,26 +67,16 @@ test "damaged records are read or refused, with no panic or hang" (position: u16
   })
 }
 
-// Unicode lists the characters that aren't shown. Those that turn text around are refused instead.
-fn invisible_chars() -> List<Char> {
-  ranges = unicode.property_ranges("Default_Ignorable_Code_Point") else panic("Unicode has it")
-  var found = List<Char>()
-  for at in 0..ranges.size by 2 {
-    for code in ranges[at]..=min(ranges[at + 1], ranges[at] + 15) {
-      found.push(Char.of(u32(code)) else panic("it's a character"))
-    }
-  }
-
-  found.filter(c => not c.is_unsafe_to_print())
-}
-
+// Every invisible character is tried, and every place has some. Those that turn text around are
+// refused instead.
 test "records that look the same give the same checklist" {
   set_time_limit(120s)
-  records = text_of(example) + ",,,,,,,\n"
-  invisible = invisible_chars()
-  for at in 0..records.size {
-    typed = "{records[..at]}{invisible[at % invisible.size]}{records[at..]}"
-    expect checklist_text(typed) == text_of(example_checklist)
+  records = example + ",,,,,,,\n"
+  harmless = chars_with("Default_Ignorable_Code_Point").filter(c => not c.is_unsafe_to_print())
+  for turn in 0..max(records.size, harmless.size) {
+    at = turn % records.size
+    typed = "{records[..at]}{harmless[turn % harmless.size]}{records[at..]}"
+    expect checklist_text(typed) == example_checklist
   }
 }
 
@@ -108,7 +89,7 @@ table Extra  | heading: Str {
 
 // Each extra column is put in at a drawn place, with a cell that would matter if it were read.
 test "other columns make no difference" (extras: List<(Extra, u8)>) {
-  var rows = text_of(example).lines().map(line => line.split(',').list())
+  var rows = example.lines().map(line => line.split(',').list())
   for (extra, place) in extras {
     at = Int(place) % (rows[0].size + 1)
     for i, edit row in rows {
@@ -116,7 +97,7 @@ test "other columns make no difference" (extras: List<(Extra, u8)>) {
     }
   }
 
-  expect checklist_text(rows.map(row => row.join(",")).join("\n")) == text_of(example_checklist)
+  expect checklist_text(rows.map(row => row.join(",")).join("\n")) == example_checklist
 }
 
 test "ditto marks are refused, on the line of the first" with scenarios {
@@ -146,24 +127,23 @@ test "and so are those in a source, or in a column that isn't used" with scenari
   })
 }
 
-fn checklist_of(rows: [Text]) -> Text { checklist_text(header + rows.join("\n")) }
-
 // The cell is built from the parts of a whole citation, as it might be copied from a catalog.
 test "a citation has just the date's year, and parentheses around it only if the species moved" {
   author = each("Smith", "d'Orbigny & Müller", "Smith (J. E.)", "[Denis]", "Smith 3rd")
   year = each("", ", 1801", " 1801a", " (1801)", "1801", ", [1801]: 12", "，１８０１")
   (left, right) = each(("", ""), ("(", ")"), ("（", "）"), ("﹙", "﹚"))
   home = each("Aus", "Bus")
-  outcome = outcome_of([",Aus,bus,\"{left}{author}{year}{right}\",1758,{home},,,,"])
-  expect (outcome is none) == (year != "" or left != "")
-  if outcome is some(text) {
-    expect text.lines()[0]
+  rows: List<Text> = [",Aus,bus,\"{left}{author}{year}{right}\",1758,{home},"]
+  if year != "" or left != "" {
+    expect checklist_of(header, rows) fails records.Rejected { .. }
+  } else {
+    expect checklist_of(header, rows).lines()[0]
       == if home == "Aus" { "Aus bus {author}, 1758" } else { "Bus bus ({author}, 1758)" }
   }
 }
 
 test "a name isn't in contention if it could only win by an event that would disqualify it" {
-  text = checklist_of([
+  text = checklist_of(header, [
     "1,Aus,albus,Adler,1800,Aus,",
     "1,Aus,albus,Brandt,1850,Aus,",
     "2,Aus,albus,Castro,unknown,Aus,",
@@ -178,7 +158,7 @@ test "a name isn't in contention if it could only win by an event that would dis
 }
 
 test "but it is if the older name has a possible homonym that it doesn't share" {
-  text = checklist_of([
+  text = checklist_of(header, [
     "1,Bus,albus,Adler,1800,Aus,",
     "1,Aus,albus,Brandt,1850,Aus,",
     "2,Bus,albus,Castro,unknown,Aus,",
@@ -189,20 +169,24 @@ test "but it is if the older name has a possible homonym that it doesn't share" 
 }
 
 test "a name that loses to a protected homonym is told of the genus where both sit now" {
-  text = checklist_of(["1,Aus,albus,Adler,1800,Bus,", "2,Aus,albus,Brandt,1850,Bus,protected"])
+  text =
+    checklist_of(header, ["1,Aus,albus,Adler,1800,Bus,", "2,Aus,albus,Brandt,1850,Bus,protected"])
   expect text.contains("That's another species, and both now sit in Bus.")
 }
 
 test "species are alphabetical whatever the capitals of their labels, and so are those flagged" {
   labels: List<Text> = [each("ant", "Ant"), each("moth", "MOTH"), each("wasp", "Wasp")]
-  text = checklist_of(labels.reversed().map(label => "{label},Aus,bus,Smith,1758,Aus,suppressed"))
+  text = checklist_of(
+    header,
+    labels.reversed().map(label => "{label},Aus,bus,Smith,1758,Aus,suppressed"),
+  )
   headings = labels.map(label => "Aus sp. [{label}]: NEEDS A NEW NAME")
   expect text.lines().filter(line => line.contains(" sp. ")).map(line => "{line.trim()}")
     == headings + headings
 }
 
 test "Turkish capitals don't split a species, and authors are printed as typed" {
-  text = checklist_of([
+  text = checklist_of(header, [
     "kırmızı,Aus,bus,Yıldırım,1990,Aus,",
     "KIRMIZI,Aus,cus,YILDIRIM,1995,Aus,",
     "izmir,Aus,dus,Smith,1800,Aus,",
@@ -232,8 +216,9 @@ test "nor do they hide a look-alike" {
 }
 
 test "but a label keeps its own kind of i where it's printed and put in order" {
-  text =
-    checklist_of(["kıa,Aus,bus,Smith,1800,Aus,suppressed", "kiz,Aus,cus,Smith,1800,Aus,suppressed"])
+  text = checklist_of(header, [
+    "kıa,Aus,bus,Smith,1800,Aus,suppressed", "kiz,Aus,cus,Smith,1800,Aus,suppressed",
+  ])
   expect text.ends_with("  Aus sp. [kiz]: NEEDS A NEW NAME\n  Aus sp. [kıa]: NEEDS A NEW NAME\n")
 }
 
@@ -263,7 +248,7 @@ test "nor from one that has its present genus typed as the original one" with sc
 }
 
 test "but a suppressed name can be near others in ways that leave no doubt" {
-  text = checklist_of([
+  text = checklist_of(header, [
     "a,Aus,bus,Smith,1800,Aus,suppressed",
     "a,Aus,eus,Clerck,1757,Aus,",
     "a,Aus,fus,Novak,2099-12-31,Aus,",
@@ -322,7 +307,7 @@ test "two species_ids tell apart names that share only their current genus" {
 }
 
 test "a hyphen doesn't hide a homonym, and each epithet is printed with its own" {
-  text = checklist_of([
+  text = checklist_of(header, [
     "a,Aus,novae-hollandiae,Latham,1790,Aus,",
     "b,Aus,novaehollandiae,Stephens,1826,Aus,",
     "b,Bus,rufus,Gould,1840,Aus,",
@@ -345,7 +330,7 @@ test "a hyphen doesn't hide a homonym, and each epithet is printed with its own"
 }
 
 test "but species and their names are listed by their printed spellings" {
-  text = checklist_of([
+  text = checklist_of(header, [
     "a,Aus,ab,Smith,1800,Aus,",
     "b,Aus,a-c,Smith,1800,Aus,",
     "b,Aus,ba,Smith,1850,Aus,",
@@ -360,15 +345,8 @@ test "but species and their names are listed by their printed spellings" {
   ]
 }
 
-const header_with_grammar =
-  "species_id,original_genus,epithet,author,date,current_genus,ruling,genus_gender,grammar\n"
-
-fn checklist_with_grammar(rows: [Text]) -> Text {
-  checklist_text(header_with_grammar + rows.join("\n"))
-}
-
 test "two forms of an adjective are homonyms" {
-  text = checklist_with_grammar([
+  text = checklist_of(header_with_grammar, [
     "a,Aus,albus,Smith,1800,Aus,,,adjective",
     "b,Aus,alba,Jones,1810,Aus,,,{each("", "adjective", "invariable")}",
   ])
@@ -377,7 +355,7 @@ test "two forms of an adjective are homonyms" {
 }
 
 test "an adjective takes the gender of its current genus" {
-  text = checklist_with_grammar([
+  text = checklist_of(header_with_grammar, [
     "marten,Mustela,americanus,Turton,1806,Martes,,feminine,adjective",
     "cheetah,Felis,guttata,Hermann,1804,Acinonyx,,,Adjective",
     "cheetah,Felis,jubata,Schreber,1775,Acinonyx,,Masculine,adjective",
@@ -436,7 +414,7 @@ test "a direction mark in a heading doesn't turn its column off" {
 }
 
 test "each name agrees with its own genus, and species are in the order of their headings" {
-  text = checklist_with_grammar([
+  text = checklist_of(header_with_grammar, [
     "a,Aus,alba,Smith,1800,Aus,,,",
     "b,Bus,album,Jones,1820,Aus,,,",
     "b,Bus,viride,Gray,1840,Aus,,masculine,adjective",
@@ -473,7 +451,7 @@ test "each name agrees with its own genus, and species are in the order of their
 }
 
 test "an invariable row and a label keep their spelling, and an adjective keeps its hyphens" {
-  text = checklist_with_grammar([
+  text = checklist_of(header_with_grammar, [
     "a,Bus,marina,Smith,1800,Aus,,masculine,invariable",
     "a,Aus,albo-notata,Jones,1810,Aus,,,",
     "b,Cus,marinus,Gray,1820,Dus,,neuter,adjective",
@@ -512,7 +490,7 @@ test "an invariable row and a label keep their spelling, and an adjective keeps 
 }
 
 test "a genus that has an adjective but no gender is named at the end" {
-  text = checklist_with_grammar([
+  text = checklist_of(header_with_grammar, [
     "a,Bus,rubra,Smith,1850,Bus,,,",
     "b,Bus,ruber,Jones,1850-06,Bus,,,",
     "c,Aus,albus,Gray,1800,Aus,,,",
@@ -710,16 +688,18 @@ test "--genus needs exactly one NAME" with scenarios {
   })
 }
 
-// Returns none if the records are refused.
-fn outcome_of(rows: [Text]) -> Text? {
-  checklist_text(model.header + rows.join("\n")) catch records.Rejected { .. } { return none }
-}
-
+// The rows are tried backward too, and with `--genus` for each genus.
 fn expect_agreement(world: World) {
-  outcome = outcome_of(world.csv_rows())
-  expect (outcome is none) == world.is_refused()
-  expect outcome_of(world.csv_rows().reversed()) == outcome
-  if outcome is some(text) { wording.expect_true_of(world, text) }
+  rows = world.csv_rows()
+  if world.is_refused() {
+    expect checklist_of(model.header, rows) fails records.Rejected { .. }
+    expect checklist_of(model.header, rows.reversed()) fails records.Rejected { .. }
+  } else {
+    text = checklist_of(model.header, rows)
+    wording.expect_true_of(world, text)
+    expect checklist_of(model.header, rows.reversed()) == text
+  }
+
   for genus in model.Genus.all { expect_agreement_in(genus, world) }
 }
 
@@ -794,10 +774,4 @@ test "and so does every pair of identical names" {
   })
 
   expect_agreement(World { rows, homes: [each(:aus, :bus), each(:aus, :bus), :aus] })
-}
-
-test "the order of the rows makes no difference" (world: World) {
-  for rows in [world.csv_rows(), world.without_grammar().csv_rows()] {
-    expect outcome_of(rows.reversed()) == outcome_of(rows)
-  }
 }

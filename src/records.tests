@@ -1,9 +1,9 @@
 import random
 import unicode
 import ./adjectives { Adjective }
-import ./samples { ditto_message, mistakes_in, name }
-
-const header = "species_id,original_genus,epithet,author,date,current_genus,ruling\n"
+import ./samples {
+  chars_with, ditto_message, header, header_with_grammar, header_with_source, mistakes_in, name,
+}
 
 test "a row is read as a name, whatever its capitals and spaces" {
   expect parse(header + ", FELIS ,Leo,\u{a0}Smith ,1758,panthera,\n")
@@ -190,9 +190,9 @@ test "columns that aren't used may share a heading" {
 }
 
 test "but one that's used can't be there twice" {
-  column = each(with_source.trim().split(',').list())
+  column = each(header_with_source.trim().split(',').list())
   again = each(column, column.upper_ascii().replace("_", " "))
-  expect mistakes_in("{again},{with_source}") == ["1: two columns have the same name"]
+  expect mistakes_in("{again},{header_with_source}") == ["1: two columns have the same name"]
 }
 
 test "broken CSV is reported after the mistakes before it" {
@@ -280,12 +280,10 @@ test "ditto marks in two columns are named, and not the number of cells that the
   expect mistakes_in(header + rows.reversed().join("\n")) == ["2: {ditto_message}"]
 }
 
-const with_source =
-  "ruling,ruling_source,species_id,original_genus,epithet,author,date,current_genus\n"
-
 test "a ruling is read with its source" {
   names = parse(
-    with_source + "Protected,Opinion 1,,Aus,bus,Smith,1758,Aus\nsuppressed,,,Aus,cus,Smith,1758,Aus"
+    header_with_source
+      + "Protected,Opinion 1,,Aus,bus,Smith,1758,Aus\nsuppressed,,,Aus,cus,Smith,1758,Aus"
   )
   expect names[0].is_protected() and names[0].ruling_source == "Opinion 1"
   expect names[1].is_suppressed() and names[1].ruling_source == ""
@@ -293,7 +291,7 @@ test "a ruling is read with its source" {
 
 test "a ruling isn't dropped for a slip in its cell or its heading" {
   expect mistakes_in(
-    with_source + "supressed,,,Aus,bus,Smith,1758,Aus\n,Opinion 1,,Aus,cus,Smith,1758,Aus"
+    header_with_source + "supressed,,,Aus,bus,Smith,1758,Aus\n,Opinion 1,,Aus,cus,Smith,1758,Aus"
   )
     == [
       `2: ruling is "supressed", but should be suppressed or protected, if there's a ruling on this name`,
@@ -421,7 +419,7 @@ fn expected_mistakes(rows: [Row]) -> List<Text> {
 }
 
 fn expect_read_as_meant(rows: [Row]) {
-  text = with_source + rows.map(row => row.typed()).join("\n")
+  text = header_with_source + rows.map(row => row.typed()).join("\n")
   mistakes = expected_mistakes(rows)
   expect mistakes_in(text) == mistakes
   if not mistakes.is_empty() { return }
@@ -488,15 +486,13 @@ test "rows are refused in all of their orders, or in none" {
   var rng = random.new(1757)
   for _ in 0..1000 {
     orders = orders_of(nearly_alike_rows(edit rng))
-    refused = orders.filter(order => not mistakes_in(with_source + order).is_empty())
+    refused = orders.filter(order => not mistakes_in(header_with_source + order).is_empty())
     expect refused.is_empty() or refused == orders
   }
 }
 
-const with_grammar = "epithet,grammar,species_id,original_genus,author,date,current_genus,ruling\n"
-
 fn row_with_grammar(epithet: Str, grammar: Str) -> Text {
-  "{with_grammar}{epithet},{grammar},,Aus,Smith,1758,Aus,\n"
+  "{header_with_grammar},Aus,{epithet},Smith,1758,Aus,,,{grammar}\n"
 }
 
 test "grammar is read whatever its capitals, hyphens and invisible characters" {
@@ -558,23 +554,11 @@ test "neither grammar nor genus_gender can be there twice" {
   expect mistakes_in("{twice},{header}") == ["1: two columns have the same name"]
 }
 
-fn chars_with(property: Str) -> List<Char> {
-  ranges = unicode.property_ranges(property) else panic("Unicode has it")
-  var found = List<Char>()
-  for at in 0..ranges.size by 2 {
-    for code in ranges[at]..=ranges[at + 1] {
-      found.push(Char.of(u32(code)) else panic("it's a character"))
-    }
-  }
-
-  found
-}
-
 fn marks_and_controls() -> List<Char> {
   chars_with("Bidi_Control") + chars_with("Cc").filter(c => not c.is_space())
 }
 
-const every_column = "genus_gender,grammar,{with_source}"
+const every_column = "genus_gender,grammar,{header_with_source}"
 
 const full_row =
   "masculine,adjective,protected,Opinion 1,cheetah,Felis,jubata,Schreber,1775,Acinonyx"
