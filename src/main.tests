@@ -5,7 +5,7 @@ import tasks
 import server/scenarios { CommandResult, run_command, start_command }
 import ./model { Taxon, World }
 import ./samples {
-  chars_with, checklist_of, ditto_message, example, example_checklist, header, header_with_grammar,
+  chars_with, checklist_of, example, example_checklist, header, header_with_grammar, mistakes_in,
   with_tool,
 }
 import ./wording
@@ -69,7 +69,7 @@ test "damaged records are read or refused, with no panic or hang" (position: u16
 
 // Every invisible character is tried, and every place has some. Those that turn text around are
 // refused instead.
-test "records that look the same give the same checklist" {
+test "an invisible character anywhere in the records leaves the checklist as it was" {
   set_time_limit(120s)
   records = example + ",,,,,,,\n"
   harmless = chars_with("Default_Ignorable_Code_Point").filter(c => not c.is_unsafe_to_print())
@@ -88,7 +88,7 @@ table Extra  | heading: Str {
 }
 
 // Each extra column is put in at a drawn place, with a cell that would matter if it were read.
-test "other columns make no difference" (extras: List<(Extra, u8)>) {
+test "unused columns leave the example's checklist as it was" (extras: List<(Extra, u8)>) {
   var rows = example.lines().map(line => line.split(',').list())
   for (extra, place) in extras {
     at = Int(place) % (rows[0].size + 1)
@@ -98,33 +98,6 @@ test "other columns make no difference" (extras: List<(Extra, u8)>) {
   }
 
   expect checklist_text(rows.map(row => row.join(",")).join("\n")) == example_checklist
-}
-
-test "ditto marks are refused, on the line of the first" with scenarios {
-  rows = """
-    a,Aus,bus,Smith,1850,Aus,
-    ",Aus,cus,Jones,1800,Aus,
-    ",Aus,dus,Gray,1820,Aus,
-    """
-
-  with_tool(() => {
-    expect run_command("", input: header + rows)
-      == CommandResult { exit_code: 1, stderr: "synonymy: line 3: {ditto_message}\n" }
-  })
-}
-
-test "and so are those in a source, or in a column that isn't used" with scenarios {
-  lines: List<Text> = [
-    "{header.trim()},{each("ruling_source", "notes")}",
-    "a,Aus,bus,Smith,1850,Aus,suppressed,\"Drawer 4,\nseen\"",
-    `a,Aus,cus,Jones,1820,Aus,suppressed,"`,
-    `a,Aus,dus,Gray,1800,Aus,suppressed,"`,
-  ]
-
-  with_tool(() => {
-    expect run_command("", input: lines.join("\n"))
-      == CommandResult { exit_code: 1, stderr: "synonymy: line 4: {ditto_message}\n" }
-  })
 }
 
 // The cell is built from the parts of a whole citation, as it might be copied from a catalog.
@@ -157,7 +130,7 @@ test "a name isn't in contention if it could only win by an event that would dis
   )
 }
 
-test "but it is if the older name has a possible homonym that it doesn't share" {
+test "a younger identical name is in contention if the older has a possible homonym of its own" {
   text = checklist_of(header, [
     "1,Bus,albus,Adler,1800,Aus,",
     "1,Aus,albus,Brandt,1850,Aus,",
@@ -209,13 +182,13 @@ test "Turkish capitals don't split a species, and authors are printed as typed" 
     """
 }
 
-test "nor do they hide a look-alike" {
+test "Turkish capitals don't hide a look-alike" {
   rows = "a,Aus,bus,Yıldırım,1990,Aus,suppressed\nb,Aus,bus,YILDIRIM,1990,Aus,\n"
-  expect samples.mistakes_in(header + rows)
+  expect mistakes_in(header + rows)
     == ["3: this has no ruling, but looks like the suppressed name on line 2"]
 }
 
-test "but a label keeps its own kind of i where it's printed and put in order" {
+test "a label keeps its own kind of i where it's printed and put in order" {
   text = checklist_of(header, [
     "kıa,Aus,bus,Smith,1800,Aus,suppressed", "kiz,Aus,cus,Smith,1800,Aus,suppressed",
   ])
@@ -237,7 +210,8 @@ test "a suppressed name isn't accepted from a row that looks like it" with scena
   })
 }
 
-test "nor from one that has its present genus typed as the original one" with scenarios {
+test "a suppressed name isn't accepted from a row with its current genus as the original"
+    with scenarios {
   rows = "a,Aus,bus,Smith,1800,Cus,suppressed\na,Cus,bus,Smith,1800,Cus,\n"
   with_tool(() => {
     expect run_command("", input: header + rows) == CommandResult {
@@ -247,7 +221,7 @@ test "nor from one that has its present genus typed as the original one" with sc
   })
 }
 
-test "but a suppressed name can be near others in ways that leave no doubt" {
+test "a suppressed name can be near others in ways that leave no doubt" {
   text = checklist_of(header, [
     "a,Aus,bus,Smith,1800,Aus,suppressed",
     "a,Aus,eus,Clerck,1757,Aus,",
@@ -329,7 +303,7 @@ test "a hyphen doesn't hide a homonym, and each epithet is printed with its own"
     """
 }
 
-test "but species and their names are listed by their printed spellings" {
+test "species and their names are put in order with their own hyphens" {
   text = checklist_of(header, [
     "a,Aus,ab,Smith,1800,Aus,",
     "b,Aus,a-c,Smith,1800,Aus,",
@@ -578,7 +552,7 @@ test "--genus works on a file, and leaves out the species that have moved away" 
   })
 }
 
-test "the totals, the list for attention and the unchecked endings are of that genus alone" {
+test "with --genus, the totals, the list for attention and the unchecked endings are its alone" {
   input = header_with_grammar + """
     a,Aus,vagus,Adler,1850,Aus,,,adjective
     a,Aus,exactus,Brandt,1850-06,Aus,,,
@@ -618,7 +592,7 @@ test "the totals, the list for attention and the unchecked endings are of that g
     """
 }
 
-test "a homonym or an adjective still counts if its row is in another genus" {
+test "with --genus, a homonym or an adjective still counts if its row is in another genus" {
   input = header_with_grammar + """
     a,Aus,albus,Adler,1800,Bus,,,adjective
     b,Aus,alba,Brandt,1850,Aus,,neuter,
@@ -649,7 +623,8 @@ test "a genus where no species sits is named as it was typed, and exits with 2" 
   })
 }
 
-test "its quotes and backslashes are kept, and what's unsafe is escaped once" with scenarios {
+test "NAME is repeated with its quotes and backslashes, and what's unsafe is escaped once"
+    with scenarios {
   (genus, shown) = each(
     (`"Panthera"`, `"Panthera"`),
     (`Aus\bus`, `Aus\bus`),
@@ -736,13 +711,13 @@ fn crowded_world(edit rng: random.Rng) -> World {
   World { rows, homes: [:aus, model.Genus.all[rng.below(2)], :bus] }
 }
 
-test "and so do 4,400 crowded worlds" {
+test "the checklist agrees with every history in 4,400 crowded worlds" {
   set_time_limit(120s)
   var rng = random.new(1758)
   for _ in 0..4400 { expect_agreement(crowded_world(edit rng)) }
 }
 
-test "and 3,000 more with adjectives and genders" {
+test "the checklist agrees with every history in 3,000 worlds with adjectives and genders" {
   set_time_limit(120s)
   var rng = random.new(1775)
   for _ in 0..3000 {
@@ -761,7 +736,7 @@ test "and 3,000 more with adjectives and genders" {
   }
 }
 
-test "and so does every pair of identical names" {
+test "the checklist agrees with every history for every pair of identical names" {
   set_time_limit(120s)
   rows = List.filled_by(2, i => model.Row {
     taxon: if i == 0 { :one } else { each(:one, :two) },

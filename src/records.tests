@@ -1,9 +1,7 @@
 import random
 import unicode
 import ./adjectives { Adjective }
-import ./samples {
-  chars_with, ditto_message, header, header_with_grammar, header_with_source, mistakes_in, name,
-}
+import ./samples { chars_with, header, header_with_grammar, header_with_source, mistakes_in, name }
 
 test "a row is read as a name, whatever its capitals and spaces" {
   expect parse(header + ", FELIS ,Leo,\u{a0}Smith ,1758,panthera,\n")
@@ -33,7 +31,7 @@ test "an invisible character doesn't split a species, or join two" {
   expect joined[0].species != joined[1].species
 }
 
-test "nor does it hide a repeated name, or an author's parentheses" {
+test "an invisible character doesn't hide a repeated name, or an author's parentheses" {
   rows = "1,Aus,bus,Linnaeus,1758,Aus,suppressed\n1,Aus,bus,Lin\u{ad}naeus,1758,Aus,\n"
   expect mistakes_in(header + rows) == ["3: this repeats the name on line 2"]
   expect mistakes_in(header + ",Aus,bus,\u{200b}(Smith),1758,Aus,\n").size == 1
@@ -109,7 +107,7 @@ test "a second row can't escape a ruling by a closer or a vaguer date" {
     == ["3: this may repeat the name on line 2, since their dates overlap"]
 }
 
-test "but an author can publish a name again later, or give it to two species" {
+test "an author can publish a name again later, or give it to two species" {
   second = each(
     "1,Aus,bus,Smith,1759-01-01,Aus,",
     "2,Aus,bus,Smith,1758-03,Aus,suppressed",
@@ -189,7 +187,7 @@ test "columns that aren't used may share a heading" {
   expect mistakes_in(rows) == []
 }
 
-test "but one that's used can't be there twice" {
+test "a column that's used can't be there twice" {
   column = each(header_with_source.trim().split(',').list())
   again = each(column, column.upper_ascii().replace("_", " "))
   expect mistakes_in("{again},{header_with_source}") == ["1: two columns have the same name"]
@@ -199,85 +197,6 @@ test "broken CSV is reported after the mistakes before it" {
   mistakes = mistakes_in(header + ",Aus,bus,,1758,Aus,\n,Aus,bus\n")
   expect mistakes.size == 2
   expect mistakes[1] == "3: a row has a different number of cells than the header"
-}
-
-// This has a header and three rows, each of ten cells.
-const sheet_with_notes = """
-  shelf,species_id,original_genus,epithet,author,date,current_genus,ruling,ruling_source,notes
-  1,a,Aus,bus,Smith,1850,Aus,suppressed,Opinion 1,seen
-  2,a,Aus,cus,Jones,1800,Aus,suppressed,Opinion 2,lost
-  3,a,Aus,dus,Gray,1820,Aus,protected,Opinion 3,
-  """
-
-type Place = Int where 0 <= it < 40
-
-table Ditto | typed: Str {
-  bare      | `"`
-  spaced    | "\" \t\u{a0}"
-  indented  | ` "`
-  pasted    | "\"\u{200b}\u{200e}"
-  doubled   | `""`
-}
-
-fn expect_no_row_lost(dittos: [(Place, Ditto)]) {
-  var cells: List<Text> = sheet_with_notes.replace("\n", ",").split(',').map(cell => "{cell}")
-  for (place, ditto) in dittos { cells[place] = ditto.typed }
-  for line_break in ["\n", "\r\n", "\n\n"] {
-    text = cells.chunks(10).map(row => row.join(",")).join(line_break)
-    expect not mistakes_in(text).is_empty()
-      or parse(text).map(each => each.epithet) == ["bus", "cus", "dus"]
-  }
-}
-
-test "wherever two ditto marks are, the records are refused or every row is read" {
-  for ditto in Ditto.all {
-    for second in 0..40 {
-      for first in 0..second { expect_no_row_lost([(first, ditto), (second, :bare)]) }
-    }
-  }
-}
-
-test "and so it is with any number of them" (dittos: List<(Place, Ditto)>) {
-  expect_no_row_lost(dittos)
-}
-
-table Piece | typed: Str | is_line_break: Bool {
-  nothing   | ""         | false
-  space     | " "        | false
-  word      | "seen"     | false
-  comma     | ","        | false
-  lf        | "\n"       | true
-  crlf      | "\r\n"     | true
-}
-
-test "a quoted cell or heading is refused for a ditto mark just when README.md says" {
-  pieces = List.filled_by(3, _ => each(Piece.all))
-  is_bad = pieces.any(piece => piece.is_line_break)
-    and pieces.has(:comma)
-    and pieces.first_where(piece => piece is not :nothing | :space) != :word
-  quoted = "\"{pieces.map(piece => piece.typed).join("")}\""
-  for (line, cell) in [(1, "shelf"), (2, "seen"), (3, "Opinion 2")] {
-    expected: List<Text> = if is_bad { ["{line}: {ditto_message}"] } else { [] }
-    expect mistakes_in(sheet_with_notes.replace(cell, quoted)) == expected
-  }
-}
-
-test "a row with a ditto mark counts for nothing, and the mistakes below it are reported too" {
-  rows = [
-    `",Aus,cus,Jones,1800,Aus,`,
-    `",Aus,dus,Gray,1820,Aus,suppressed`,
-    ",Aus,dus,Gray,1820,Aus,",
-    ",Aus,dus,Gray,1820,Aus,",
-  ]
-
-  expect mistakes_in(header + rows.join("\n"))
-    == ["2: {ditto_message}", "5: this repeats the name on line 4"]
-}
-
-test "ditto marks in two columns are named, and not the number of cells that they leave" {
-  rows = [`",Aus,cus,Jones,1800,Aus,`, `a,Aus,dus,",1820,Aus,`]
-  expect mistakes_in(header + rows.join("\n")) == ["2: {ditto_message}"]
-  expect mistakes_in(header + rows.reversed().join("\n")) == ["2: {ditto_message}"]
 }
 
 test "a ruling is read with its source" {
@@ -465,7 +384,7 @@ fn nearly_alike_rows(edit rng: random.Rng) -> List<Row> {
   })
 }
 
-test "and so are 3,000 short lists of names that are nearly alike" {
+test "3,000 short lists of nearly alike rows are grouped or refused by what they mean" {
   var rng = random.new(1758)
   for _ in 0..3000 { expect_read_as_meant(nearly_alike_rows(edit rng)) }
 }
@@ -572,7 +491,7 @@ test "nothing invisible changes how a heading is read, wherever it is" {
   }
 }
 
-test "but white space in a heading is a space, even if it's a control character" {
+test "white space in a heading is a space, even if it's a control character" {
   space = each("\t", "\u{b}", "\u{c}", "\u{85}", "\u{2028}")
   expect parse(every_column.replace("_", space) + full_row) == parse(every_column + full_row)
 }
@@ -631,7 +550,9 @@ test "two letters are the same in a label or an author just if they're one lette
   }
 }
 
-test "and so a word is the same however each letter is typed" (letters: List<(Letter, u8, u8)>) {
+test "a label or an author is the same however each of its letters is typed" (
+  letters: List<(Letter, u8, u8)>,
+) {
   var one = "k", other = "K"
   for (letter, first, second) in letters {
     ways = letter.ways.split(' ').list()

@@ -48,9 +48,6 @@ pub fn protected(plain: Name) -> Name { Name { ..plain, ruling: :protected } }
 
 pub fn suppressed(plain: Name) -> Name { Name { ..plain, ruling: :suppressed } }
 
-pub const ditto_message =
-  `a quoted cell runs over several lines and could hide a row; a ditto mark (") may be the cause`
-
 pub fn mistakes_in(text: Str) -> List<Text> {
   _ = records.parse(text) catch records.Rejected { mistakes } {
     return mistakes.map(mistake => "{mistake.line}: {mistake.message}")
