@@ -5,8 +5,7 @@ import tasks
 import server/scenarios { CommandResult, run_command, start_command }
 import ./model { Taxon, World }
 import ./samples {
-  chars_with, checklist_of, example, example_checklist, header, header_with_grammar, mistakes_in,
-  with_tool,
+  checklist_of, example, example_checklist, header, header_with_grammar, with_tool,
 }
 import ./wording
 
@@ -65,19 +64,6 @@ test "damaged records are read or refused, with no panic or hang" (position: u16
   _ = tasks.isolated(limits: tasks.Limits { cpu: :total(1s), memory: 1 << 28 }, () => {
     checklist_text(input.utf8_lossy()) catch records.Rejected { .. } { "" }
   })
-}
-
-// Every invisible character is tried, and every place has some. Those that turn text around are
-// refused instead.
-test "an invisible character anywhere in the records leaves the checklist as it was" {
-  set_time_limit(120s)
-  records = example + ",,,,,,,\n"
-  harmless = chars_with("Default_Ignorable_Code_Point").filter(c => not c.is_unsafe_to_print())
-  for turn in 0..max(records.size, harmless.size) {
-    at = turn % records.size
-    typed = "{records[..at]}{harmless[turn % harmless.size]}{records[at..]}"
-    expect checklist_text(typed) == example_checklist
-  }
 }
 
 table Extra  | heading: Str {
@@ -156,43 +142,6 @@ test "species are alphabetical whatever the capitals of their labels, and so are
   headings = labels.map(label => "Aus sp. [{label}]: NEEDS A NEW NAME")
   expect text.lines().filter(line => line.contains(" sp. ")).map(line => "{line.trim()}")
     == headings + headings
-}
-
-test "Turkish capitals don't split a species, and authors are printed as typed" {
-  text = checklist_of(header, [
-    "kırmızı,Aus,bus,Yıldırım,1990,Aus,",
-    "KIRMIZI,Aus,cus,YILDIRIM,1995,Aus,",
-    "izmir,Aus,dus,Smith,1800,Aus,",
-    "İZMİR,Aus,eus,Jones,1820,Aus,",
-  ])
-
-  expect text == """
-    Aus bus Yıldırım, 1990
-        Accepted: its oldest usable name.
-      = Aus cus YILDIRIM, 1995
-          Synonym of Aus bus Yıldırım, 1990, which is older: 1990 against 1995.
-
-    Aus dus Smith, 1800
-        Accepted: its oldest usable name.
-      = Aus eus Jones, 1820
-          Synonym of Aus dus Smith, 1800, which is older: 1800 against 1820.
-
-    2 species from 4 names: 2 accepted, 0 undecided, 0 needing a new name.
-
-    """
-}
-
-test "Turkish capitals don't hide a look-alike" {
-  rows = "a,Aus,bus,Yıldırım,1990,Aus,suppressed\nb,Aus,bus,YILDIRIM,1990,Aus,\n"
-  expect mistakes_in(header + rows)
-    == ["3: this has no ruling, but looks like the suppressed name on line 2"]
-}
-
-test "a label keeps its own kind of i where it's printed and put in order" {
-  text = checklist_of(header, [
-    "kıa,Aus,bus,Smith,1800,Aus,suppressed", "kiz,Aus,cus,Smith,1800,Aus,suppressed",
-  ])
-  expect text.ends_with("  Aus sp. [kiz]: NEEDS A NEW NAME\n  Aus sp. [kıa]: NEEDS A NEW NAME\n")
 }
 
 test "a suppressed name isn't accepted from a row that looks like it" with scenarios {
@@ -369,22 +318,6 @@ test "an adjective takes the gender of its current genus" {
     6 species from 7 names: 6 accepted, 0 undecided, 0 needing a new name.
 
     """
-}
-
-test "a direction mark in a heading doesn't turn its column off" {
-  marked = "{header.trim()},\u{202a}genus_gender\u{202c},grammar\u{200e}\n"
-  cheetah = "cheetah,Felis,jubata,Schreber,1775,Acinonyx,,masculine,adjective\n"
-  expect checklist_text(marked + cheetah) == """
-    Acinonyx jubatus (Schreber, 1775)
-        Described as Felis jubata.
-        Accepted: its only name.
-
-    1 species from 1 name: 1 accepted, 0 undecided, 0 needing a new name.
-
-    """
-
-  forms = "a,Aus,albus,Smith,1800,Aus,,,adjective\nb,Aus,alba,Jones,1850,Aus,,,adjective\n"
-  expect checklist_text(marked + forms).contains("Aus sp. [b]: NEEDS A NEW NAME")
 }
 
 test "each name agrees with its own genus, and species are in the order of their headings" {

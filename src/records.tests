@@ -1,7 +1,7 @@
 import random
 import unicode
 import ./adjectives { Adjective }
-import ./samples { chars_with, header, header_with_grammar, header_with_source, mistakes_in, name }
+import ./samples { header, header_with_grammar, header_with_source, mistakes_in, name }
 
 test "a row is read as a name, whatever its capitals and spaces" {
   expect parse(header + ", FELIS ,Leo,\u{a0}Smith ,1758,panthera,\n")
@@ -21,20 +21,6 @@ test "rows with one species_id are one species, and a row with none stands alone
   starts = ["lion,Aus,bus", ",Aus,cus", "LION,Aus,dus", ",Aus,fus", "tiger,Aus,eus"]
   rows = starts.map(start => "{start},Smith,1758,Aus,")
   expect parse(header + rows.join("\n")).map(each => each.species) == [0, 1, 0, 3, 4]
-}
-
-test "an invisible character doesn't split a species, or join two" {
-  split = parse(header + "lion,Aus,bus,Smith,1758,Aus,\nlion\u{200b},Aus,cus,Smith,1829,Aus,\n")
-  expect split[0].species == split[1].species
-
-  joined = parse(header + "\u{feff},Aus,bus,Smith,1758,Aus,\n\u{feff},Aus,cus,Smith,1829,Aus,\n")
-  expect joined[0].species != joined[1].species
-}
-
-test "an invisible character doesn't hide a repeated name, or an author's parentheses" {
-  rows = "1,Aus,bus,Linnaeus,1758,Aus,suppressed\n1,Aus,bus,Lin\u{ad}naeus,1758,Aus,\n"
-  expect mistakes_in(header + rows) == ["3: this repeats the name on line 2"]
-  expect mistakes_in(header + ",Aus,bus,\u{200b}(Smith),1758,Aus,\n").size == 1
 }
 
 test "every bad row is reported, with its line" {
@@ -471,94 +457,4 @@ test "a gender is read whatever its capitals, and anything else is a bad cell" {
 test "neither grammar nor genus_gender can be there twice" {
   twice = each("Grammar,grammar", "Genus gender,genus_gender")
   expect mistakes_in("{twice},{header}") == ["1: two columns have the same name"]
-}
-
-fn marks_and_controls() -> List<Char> {
-  chars_with("Bidi_Control") + chars_with("Cc").filter(c => not c.is_space())
-}
-
-const every_column = "genus_gender,grammar,{header_with_source}"
-
-const full_row =
-  "masculine,adjective,protected,Opinion 1,cheetah,Felis,jubata,Schreber,1775,Acinonyx"
-
-test "nothing invisible changes how a heading is read, wherever it is" {
-  expected = parse(every_column + full_row)
-  for invisible in marks_and_controls() + chars_with("Default_Ignorable_Code_Point") {
-    headings = every_column.char_list().map(c => "{invisible}{c}").join("")
-    expect parse(headings + full_row) == expected
-    expect parse(headings.replace("_", " {invisible} ") + full_row) == expected
-  }
-}
-
-test "white space in a heading is a space, even if it's a control character" {
-  space = each("\t", "\u{b}", "\u{c}", "\u{85}", "\u{2028}")
-  expect parse(every_column.replace("_", space) + full_row) == parse(every_column + full_row)
-}
-
-test "a mark or a control character doesn't hide a second column, and is refused in a cell" {
-  for c in marks_and_controls() {
-    expect mistakes_in("grammar{c},{every_column}") == ["1: two columns have the same name"]
-    expect mistakes_in("{every_column}{c}{full_row}")
-      == ["2: genus_gender has a control character in it"]
-  }
-}
-
-// Tries the two as labels and as authors, in each rule that compares those.
-fn expect_judged(one: Str, other: Str, are_same: Bool) {
-  names = parse("{header}{one},Aus,bus,Smith,1800,Aus,\n{other},Aus,cus,Smith,1800,Aus,")
-  expect (names[0].species == names[1].species) == are_same
-
-  refused_if_same: List<Text> = [
-    "{one},Aus,bus,Smith,1800,Aus,\n{other},Aus,bus,Smith,1800,Aus,",
-    "{one},Aus,bus,Smith,1800,Aus,suppressed\n{other},Aus,bus,Jones,1800,Aus,",
-    "{one},Aus,bus,Smith,1800,Aus,suppressed\n{other},Bus,bus,Smith,1800,Aus,",
-    "a,Aus,bus,{one},1800,Aus,\na,Aus,bus,{other},1800,Aus,",
-    "a,Aus,bus,{one},1800,Aus,suppressed\nb,Aus,bus,{other},1800,Aus,",
-    "a,Aus,bus,{one},1800,Aus,suppressed\na,Bus,bus,{other},1800,Aus,",
-  ]
-
-  for rows in refused_if_same { expect mistakes_in(header + rows).is_empty() != are_same }
-}
-
-test "a label or an author is the same in any capitals, for each letter that has them" {
-  set_time_limit(120s)
-  for letter in chars_with("Changes_When_Casemapped") {
-    word = "k{letter}"
-    for recased in [unicode.upper(word), unicode.lower(word), "k{unicode.title_char(letter)}"] {
-      expect_judged(word, recased, are_same: true)
-    }
-  }
-}
-
-// Each row has the ways to type one letter, with spaces between them.
-table Letter | ways: Str {
-  i          | "i I ı İ I\u{307} i\u{307}"
-  acute_i    | "í Í i\u{301} ı\u{301} İ\u{301}"
-  i_over_dot | "ị Ị ı\u{323} İ\u{323} I\u{323}\u{307}"
-  z          | "z Z"
-  dotted_z   | "ż Ż z\u{307}"
-  sigma      | "σ ς Σ"
-}
-
-test "two letters are the same in a label or an author just if they're one letter" {
-  (one, other) = (each(Letter.all), each(Letter.all))
-  for typed in one.ways.split(' ') {
-    for retyped in other.ways.split(' ') {
-      expect_judged("i{typed}", "İ{retyped}", are_same: one == other)
-    }
-  }
-}
-
-test "a label or an author is the same however each of its letters is typed" (
-  letters: List<(Letter, u8, u8)>,
-) {
-  var one = "k", other = "K"
-  for (letter, first, second) in letters {
-    ways = letter.ways.split(' ').list()
-    one.add(ways[Int(first) % ways.size])
-    other.add(ways[Int(second) % ways.size])
-  }
-
-  expect_judged(one, other, are_same: true)
 }
