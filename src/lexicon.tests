@@ -35,7 +35,7 @@ test "two adjectives can't share a form" {
     ]
 }
 
-test "nor can they have the same forms in another order" {
+test "two adjectives can't have the same forms in another order" {
   expect mistakes_of([
     ",Aus,alba,Smith,1800,Aus,,,adjective",
     ",Bus,alba,Smith,1800,Bus,,,albus/album/alba",

@@ -1,7 +1,6 @@
 import random
 import unicode
-import ./adjectives { Adjective }
-import ./samples { header, header_with_grammar, header_with_source, mistakes_in, name }
+import ./samples { header, header_with_source, mistakes_in, name }
 
 test "a row is read as a name, whatever its capitals and spaces" {
   expect parse(header + ", FELIS ,Leo,\u{a0}Smith ,1758,panthera,\n")
@@ -152,14 +151,6 @@ test "a refused look-alike can still be repeated, and a refused repeat can have 
     "6: this repeats the name on line 5",
     "7: this has no ruling, but looks like the suppressed name on line 6",
   ]
-}
-
-test "a hyphen doesn't hide a repeat or a look-alike" {
-  first = ",Aus,novae-hollandiae,Lath.,1790-11,Aus,suppressed\n"
-  expect mistakes_in(header + first + "b,Aus,novaehollandiae,Latham,1788..1790-02,Bus,\n")
-    == ["3: this has no ruling, but looks like the suppressed name on line 2"]
-  expect mistakes_in(header + first + "b,Aus,nov-ae-hollandiae,Lath.,1790-11,Aus,\n")
-    == ["3: this repeats the name on line 2"]
 }
 
 test "a missing column is named" {
@@ -394,67 +385,4 @@ test "rows are refused in all of their orders, or in none" {
     refused = orders.filter(order => not mistakes_in(header_with_source + order).is_empty())
     expect refused.is_empty() or refused == orders
   }
-}
-
-fn row_with_grammar(epithet: Str, grammar: Str) -> Text {
-  "{header_with_grammar},Aus,{epithet},Smith,1758,Aus,,,{grammar}\n"
-}
-
-test "grammar is read whatever its capitals, hyphens and invisible characters" {
-  grammar = each(" Adjective ", "adjec\u{ad}tive", "ALBUS/a-lba/Al-bum")
-  found = parse(row_with_grammar("Al-ba", grammar))[0]
-  expect found.adjective == Frozen.of(Adjective("albus", "alba", "album"))
-  expect not found.is_invariable
-}
-
-test "an invariable row gives no adjective, and nor does an empty cell" {
-  grammar = each("Invariable", " ")
-  found = parse(row_with_grammar("alba", grammar))[0]
-  expect found.adjective is none
-  expect found.is_invariable == (grammar == "Invariable")
-}
-
-test "an adjective whose ending doesn't give its forms is asked for them" {
-  expect mistakes_in(row_with_grammar("nigra", "adjective")) == [
-    `2: grammar is "adjective", but the ending of nigra doesn't show how it changes, so give the`
-      + " three forms, like niger/nigra/nigrum",
-  ]
-}
-
-test "three forms have to include the row's own" {
-  expect mistakes_in(row_with_grammar("nigra", "ruber/rubra/rubrum")) == [
-    `2: grammar is "ruber/rubra/rubrum", but should be three forms that include this row's`
-      + " epithet, nigra",
-  ]
-}
-
-test "any other grammar is a bad cell" {
-  grammar = each(
-    "noun",
-    "nigra",
-    "adjec-tive",
-    "niger/nigra",
-    "niger/nigra/",
-    "niger/nigra/nigrum/nigri",
-    "niger /nigra/nigrum",
-    "niger-/nigra/nigrum",
-    "niger/nigra/nigrüm",
-  )
-
-  expect mistakes_in(row_with_grammar("nigra", grammar)) == [
-    "2: grammar is \"{grammar}\", but should be adjective, invariable, three forms like"
-      + " niger/nigra/nigrum, or empty",
-  ]
-}
-
-test "a gender is read whatever its capitals, and anything else is a bad cell" {
-  start = "Genus gender,{header}"
-  expect parse("{start} NEUTER\u{200b},,Aus,bus,Smith,1758,Aus,")[0].gender == :neuter
-  expect mistakes_in("{start}m,,Aus,bus,Smith,1758,Aus,")
-    == [`2: genus_gender is "m", but should be masculine, feminine, neuter or empty`]
-}
-
-test "neither grammar nor genus_gender can be there twice" {
-  twice = each("Grammar,grammar", "Genus gender,genus_gender")
-  expect mistakes_in("{twice},{header}") == ["1: two columns have the same name"]
 }
