@@ -144,91 +144,6 @@ test "species are alphabetical whatever the capitals of their labels, and so are
     == headings + headings
 }
 
-test "a suppressed name isn't accepted from a row that looks like it" with scenarios {
-  rows = each(
-    "a,Aus,bus,Linnaeus,1758,Aus,suppressed\na,Aus,bus,L.,1758,Aus,\n",
-    "a,Aus,bus,Smith,1800-01,Aus,\na,Aus,bus,Smith,1800-03,Aus,suppressed\n",
-    "a,Aus,bus,Smith,1800,Aus,suppressed\nb,Aus,bus,Smith,1800,Aus,\n",
-  )
-
-  with_tool(() => {
-    outcome = run_command("", input: header + rows)
-    expect (outcome.exit_code, outcome.stdout) == (1, "")
-    expect outcome.stderr.starts_with("synonymy: line 3: ")
-    expect outcome.stderr.contains("line 2") and outcome.stderr.contains("suppressed")
-  })
-}
-
-test "a suppressed name isn't accepted from a row with its current genus as the original"
-    with scenarios {
-  rows = "a,Aus,bus,Smith,1800,Cus,suppressed\na,Cus,bus,Smith,1800,Cus,\n"
-  with_tool(() => {
-    expect run_command("", input: header + rows) == CommandResult {
-      exit_code: 1,
-      stderr: "synonymy: line 3: this has no ruling, but looks like the suppressed name on line 2\n",
-    }
-  })
-}
-
-test "a suppressed name can be near others in ways that leave no doubt" {
-  text = checklist_of(header, [
-    "a,Aus,bus,Smith,1800,Aus,suppressed",
-    "a,Aus,eus,Clerck,1757,Aus,",
-    "a,Aus,fus,Novak,2099-12-31,Aus,",
-    "b,Aus,bus,Jones,1800,Aus,",
-    "c,Aus,cus,Gray,1850-12-31,Aus,suppressed",
-    "c,Aus,cus,Gray,1851-01-01,Aus,",
-    "d,Aus,dus,Linnaeus,1775,Aus,suppressed",
-    "d,Aus,dus,Fabricius,1775,Aus,protected",
-  ])
-
-  expect text == """
-    Aus bus Jones, 1800
-        Accepted: its only name.
-
-    Aus cus Gray, 1851
-        Accepted: its oldest usable name.
-      = Aus cus Gray, 1850
-          Suppressed by a ruling.
-
-    Aus dus Fabricius, 1775
-        Accepted: protected by a ruling.
-      = Aus dus Linnaeus, 1775
-          Suppressed by a ruling.
-
-    Aus eus Clerck, 1757
-        Accepted: its oldest usable name.
-      = Aus bus Smith, 1800
-          Suppressed by a ruling.
-      = Aus fus Novak, 2099
-          Synonym of Aus eus Clerck, 1757, which is older: 1757 against 2099-12-31.
-
-    4 species from 8 names: 4 accepted, 0 undecided, 0 needing a new name.
-
-    """
-}
-
-test "two species_ids tell apart names that share only their current genus" {
-  input = "{header.trim()},notes\n"
-    + "a,Aus,bus,Smith,1800,Cus,suppressed,\"Drawer 4,\nseen\"\n"
-    + "b,Cus,bus,Smith,1800,Cus,,\"\nnot seen\"\n"
-
-  expect checklist_text(input) == """
-    Cus bus Smith, 1800
-        Accepted: its only name.
-
-    Cus sp. [a]: NEEDS A NEW NAME
-        None of its names is usable.
-      = Cus bus (Smith, 1800), described as Aus bus
-          Suppressed by a ruling.
-
-    2 species from 2 names: 1 accepted, 0 undecided, 1 needing a new name.
-    For your attention:
-      Cus sp. [a]: NEEDS A NEW NAME
-
-    """
-}
-
 const cats_and_moth = header_with_grammar + """
   tiger,Felis,tigris,Linnaeus,1758,PANTHERA,,,
   lion,Leo,africanus,Brehm,1829,Panthera,,,

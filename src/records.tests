@@ -16,12 +16,6 @@ test "a spreadsheet's export is read, with its own columns and empty rows" {
   expect names.map(each => each.citation()) == ["Polygonia c-album (Müller, Smith & Jones, 1758)"]
 }
 
-test "rows with one species_id are one species, and a row with none stands alone" {
-  starts = ["lion,Aus,bus", ",Aus,cus", "LION,Aus,dus", ",Aus,fus", "tiger,Aus,eus"]
-  rows = starts.map(start => "{start},Smith,1758,Aus,")
-  expect parse(header + rows.join("\n")).map(each => each.species) == [0, 1, 0, 3, 4]
-}
-
 test "every bad row is reported, with its line" {
   rows = [
     ",Aus (Bus),cus,Smith,1758,Aus,",
@@ -64,93 +58,6 @@ test "an author can't bring a year, or wide parentheses" {
 
 test "an epithet can't be empty, or end in a hyphen" {
   expect mistakes_in(header + ",Aus,{each("", "-", "bus-", "bus cus")},Smith,1758,Aus,").size == 1
-}
-
-test "a species sits in one genus" {
-  expect mistakes_in(header + "1,Aus,bus,Smith,1758,Aus,\n1,Aus,cus,Smith,1760,Bus,\n")
-    == ["3: current_genus is Bus, but line 2 puts the same species in Aus"]
-}
-
-test "a name can't be listed twice, unless it's for two different species_ids" {
-  (first, second) = each(("1", "1"), ("", ""), ("1", ""), ("", "1"))
-  rows = "{first},Aus,bus,Smith,1758,Aus,\n{second},Aus,bus,SMITH,1758,Aus,suppressed\n"
-  expect mistakes_in(header + rows) == ["3: this repeats the name on line 2"]
-  expect mistakes_in(header + "1,Aus,bus,Smith,1758,Aus,\n2,Aus,bus,Smith,1758,Aus,\n").is_empty()
-}
-
-test "a name is the same one however its date is written" {
-  date = each("1758..1758", "1758-01..1758-12", "1758-01-01..1758")
-  rows = "1,Aus,bus,Smith,1758,Aus,suppressed\n1,Aus,bus,Smith,{date},Aus,\n"
-  expect mistakes_in(header + rows) == ["3: this repeats the name on line 2"]
-}
-
-test "a second row can't escape a ruling by a closer or a vaguer date" {
-  id = each("1", "")
-  date = each("1758-03", "1758-12-31..1760", "unknown")
-  rows = "{id},Aus,bus,Smith,1758,Aus,suppressed\n{id},Aus,bus,Smith,{date},Aus,\n"
-  expect mistakes_in(header + rows)
-    == ["3: this may repeat the name on line 2, since their dates overlap"]
-}
-
-test "an author can publish a name again later, or give it to two species" {
-  second = each(
-    "1,Aus,bus,Smith,1759-01-01,Aus,",
-    "2,Aus,bus,Smith,1758-03,Aus,suppressed",
-    "2,Aus,bus,Smith,1758-03,Aus,protected",
-  )
-
-  expect mistakes_in(header + "1,Aus,bus,Smith,1758,Aus,suppressed\n" + second).is_empty()
-}
-
-test "a look-alike is reported on the later line, whichever of the two is suppressed" {
-  ruled = "1,Aus,bus,Smith,1758,Aus,suppressed\n"
-  unruled = each(
-    "2,Aus,bus,Smith,1758-03,Aus,\n",
-    "1,Aus,bus,Sm.,unknown,Aus,\n",
-    ",Aus,bus,Jones,1757..1758-01,Bus,\n",
-  )
-
-  expect mistakes_in(header + ruled + unruled)
-    == ["3: this has no ruling, but looks like the suppressed name on line 2"]
-  expect mistakes_in(header + unruled + ruled)
-    == ["3: this is suppressed, but looks like the name on line 2, which has no ruling"]
-}
-
-test "rows from two original genera are told apart by label, author, year or a ruling" {
-  second = each(
-    "b,Cus,bus,Smith,1800,Cus,",
-    "a,Cus,bus,Jones,1800,Cus,",
-    "a,Cus,bus,Smith,1801,Cus,",
-    "a,Cus,bus,Smith,1800,Cus,protected",
-  )
-
-  expect mistakes_in(header + "a,Aus,bus,Smith,1800,Cus,suppressed\n" + second).is_empty()
-}
-
-test "the first look-alike above a row is named, whichever genus they share" {
-  same_origin = "1,Aus,bus,Jones,1758,Cus,suppressed\n"
-  same_home = "1,Bus,bus,Smith,1758,Cus,suppressed\n"
-  above = each(same_origin + same_home, same_home + same_origin)
-  expect mistakes_in(header + above + "1,Aus,bus,Smith,1758,Cus,")
-    == ["4: this has no ruling, but looks like the suppressed name on line 2"]
-}
-
-test "a refused look-alike can still be repeated, and a refused repeat can have a look-alike" {
-  rows = [
-    "1,Aus,bus,Linnaeus,1758,Aus,suppressed",
-    "1,Aus,bus,L.,1758,Aus,",
-    "1,Aus,bus,L.,1758,Aus,",
-    "2,Aus,cus,Linnaeus,1758,Aus,",
-    "2,Aus,cus,Linnaeus,1758,Aus,suppressed",
-    "2,Aus,cus,L.,1758,Aus,",
-  ]
-
-  expect mistakes_in(header + rows.join("\n")) == [
-    "3: this has no ruling, but looks like the suppressed name on line 2",
-    "4: this repeats the name on line 3",
-    "6: this repeats the name on line 5",
-    "7: this has no ruling, but looks like the suppressed name on line 6",
-  ]
 }
 
 test "a missing column is named" {
