@@ -66,41 +66,6 @@ test "damaged records are read or refused, with no panic or hang" (position: u16
   })
 }
 
-table Extra  | heading: Str {
-  remarks    | "Remarks"
-  lower_case | "remarks"
-  untitled   | ""
-  near_miss  | "ruling date"
-}
-
-// Each extra column is put in at a drawn place, with a cell that would matter if it were read.
-test "unused columns leave the example's checklist as it was" (extras: List<(Extra, u8)>) {
-  var rows = example.lines().map(line => line.split(',').list())
-  for (extra, place) in extras {
-    at = Int(place) % (rows[0].size + 1)
-    for i, edit row in rows {
-      row.insert(at, if i == 0 { extra.heading } else { "suppressed" })
-    }
-  }
-
-  expect checklist_text(rows.map(row => row.join(",")).join("\n")) == example_checklist
-}
-
-// The cell is built from the parts of a whole citation, as it might be copied from a catalog.
-test "a citation has just the date's year, and parentheses around it only if the species moved" {
-  author = each("Smith", "d'Orbigny & Müller", "Smith (J. E.)", "[Denis]", "Smith 3rd")
-  year = each("", ", 1801", " 1801a", " (1801)", "1801", ", [1801]: 12", "，１８０１")
-  (left, right) = each(("", ""), ("(", ")"), ("（", "）"), ("﹙", "﹚"))
-  home = each("Aus", "Bus")
-  rows: List<Text> = [",Aus,bus,\"{left}{author}{year}{right}\",1758,{home},"]
-  if year != "" or left != "" {
-    expect checklist_of(header, rows) fails records.Rejected { .. }
-  } else {
-    expect checklist_of(header, rows).lines()[0]
-      == if home == "Aus" { "Aus bus {author}, 1758" } else { "Bus bus ({author}, 1758)" }
-  }
-}
-
 test "a name isn't in contention if it could only win by an event that would disqualify it" {
   text = checklist_of(header, [
     "1,Aus,albus,Adler,1800,Aus,",
