@@ -1,13 +1,8 @@
-// These tests run the real main on a simulated machine.
-import random
+// The command as a whole: its input, its exit codes and --genus.
 import shlex
 import tasks
 import server/scenarios { CommandResult, run_command, start_command }
-import ./model { Taxon, World }
-import ./samples {
-  checklist_of, example, example_checklist, header, header_with_grammar, with_tool,
-}
-import ./wording
+import ./samples { example, example_checklist, header, header_with_grammar, with_tool }
 
 test "the example is read from a file or from standard input" with scenarios {
   with_tool(() => {
@@ -16,11 +11,6 @@ test "the example is read from a file or from standard input" with scenarios {
     expect run_command("", input: example) == expected
     expect run_command("-", input: example) == expected
   })
-}
-
-test "no records make an empty checklist" {
-  expect checklist_text(header)
-    == "0 species from 0 names: 0 accepted, 0 undecided, 0 needing a new name.\n"
 }
 
 test "mistakes are reported, and no checklist is printed" with scenarios {
@@ -64,49 +54,6 @@ test "damaged records are read or refused, with no panic or hang" (position: u16
   _ = tasks.isolated(limits: tasks.Limits { cpu: :total(1s), memory: 1 << 28 }, () => {
     checklist_text(input.utf8_lossy()) catch records.Rejected { .. } { "" }
   })
-}
-
-test "a name isn't in contention if it could only win by an event that would disqualify it" {
-  text = checklist_of(header, [
-    "1,Aus,albus,Adler,1800,Aus,",
-    "1,Aus,albus,Brandt,1850,Aus,",
-    "2,Aus,albus,Castro,unknown,Aus,",
-  ])
-
-  expect text.contains("  ? Aus albus Adler, 1800\n")
-  expect text.contains(
-    "  = Aus albus Brandt, 1850\n"
-      + "      Can't win against Aus albus Adler, 1800, which is older: 1800 against 1850.\n"
-      + "      If that proves to be a junior homonym, so does this.\n"
-  )
-}
-
-test "a younger identical name is in contention if the older has a possible homonym of its own" {
-  text = checklist_of(header, [
-    "1,Bus,albus,Adler,1800,Aus,",
-    "1,Aus,albus,Brandt,1850,Aus,",
-    "2,Bus,albus,Castro,unknown,Aus,",
-    "3,Bus,albus,Dubois,unknown,Cus,",
-  ])
-
-  expect text.contains("  ? Aus albus Brandt, 1850\n")
-}
-
-test "a name that loses to a protected homonym is told of the genus where both sit now" {
-  text =
-    checklist_of(header, ["1,Aus,albus,Adler,1800,Bus,", "2,Aus,albus,Brandt,1850,Bus,protected"])
-  expect text.contains("That's another species, and both now sit in Bus.")
-}
-
-test "species are alphabetical whatever the capitals of their labels, and so are those flagged" {
-  labels: List<Text> = [each("ant", "Ant"), each("moth", "MOTH"), each("wasp", "Wasp")]
-  text = checklist_of(
-    header,
-    labels.reversed().map(label => "{label},Aus,bus,Smith,1758,Aus,suppressed"),
-  )
-  headings = labels.map(label => "Aus sp. [{label}]: NEEDS A NEW NAME")
-  expect text.lines().filter(line => line.contains(" sp. ")).map(line => "{line.trim()}")
-    == headings + headings
 }
 
 const cats_and_moth = header_with_grammar + """
@@ -266,92 +213,4 @@ test "--genus needs exactly one NAME" with scenarios {
     expect (outcome.exit_code, outcome.stdout) == (2, "")
     expect outcome.stderr.contains("--genus")
   })
-}
-
-// The rows are tried backward too, and with `--genus` for each genus.
-fn expect_agreement(world: World) {
-  rows = world.csv_rows()
-  if world.is_refused() {
-    expect checklist_of(model.header, rows) fails records.Rejected { .. }
-    expect checklist_of(model.header, rows.reversed()) fails records.Rejected { .. }
-  } else {
-    text = checklist_of(model.header, rows)
-    wording.expect_true_of(world, text)
-    expect checklist_of(model.header, rows.reversed()) == text
-  }
-
-  for genus in model.Genus.all { expect_agreement_in(genus, world) }
-}
-
-fn expect_agreement_in(genus: model.Genus, world: World) {
-  input = model.header + world.csv_rows().join("\n")
-  if world.is_refused() {
-    expect checklist_text(input, genus.name) fails records.Rejected { .. }
-  } else if world.has_species_in(genus) {
-    wording.expect_true_of(world, checklist_text(input, genus.name), genus)
-  } else {
-    expect checklist_text(input, genus.name) fails EmptyGenus { .. }
-  }
-}
-
-test "the checklist agrees with every history that the dates allow" (world: World) {
-  expect_agreement(world)
-  expect_agreement(world.without_grammar())
-}
-
-// Generated worlds are often small, and it takes several names for one clash to bear on another.
-fn crowded_world(edit rng: random.Rng) -> World {
-  rows = List.filled_by(5, _ => model.Row {
-    taxon: Taxon.all[rng.below(3)],
-    has_id: rng.below(8) > 0,
-    original: model.Genus.all[rng.below(2)],
-    epithet: model.Epithet.all[rng.below(2)],
-    hyphen: model.Hyphen.all[rng.below(3)],
-    author: rng.below(3),
-    when: model.When.all[rng.below(model.When.all.size)],
-    ruling: if rng.below(2) == 0 { :no_ruling } else { model.Ruling.all[rng.below(3)] },
-    opinion: if rng.below(2) == 0 { none } else { u8(rng.below(100)) },
-  })
-
-  World { rows, homes: [:aus, model.Genus.all[rng.below(2)], :bus] }
-}
-
-test "the checklist agrees with every history in 4,400 crowded worlds" {
-  set_time_limit(120s)
-  var rng = random.new(1758)
-  for _ in 0..4400 { expect_agreement(crowded_world(edit rng)) }
-}
-
-test "the checklist agrees with every history in 3,000 worlds with adjectives and genders" {
-  set_time_limit(120s)
-  var rng = random.new(1775)
-  for _ in 0..3000 {
-    world = crowded_world(edit rng)
-
-    // Most cells are left empty, or most worlds would be refused for a disagreement.
-    rows = world.rows.map(row => model.Row {
-      ..row,
-      hyphen: model.Hyphen.all[rng.below(4)],
-      ending: model.Gender.all[rng.below(3)],
-      grammar: if rng.below(3) == 0 { :unsaid } else { model.Grammar.all[rng.below(4)] },
-      genus_gender: if rng.below(4) > 0 { none } else { model.Gender.all[rng.below(3)] },
-    })
-
-    expect_agreement(World { rows, homes: world.homes })
-  }
-}
-
-test "the checklist agrees with every history for every pair of identical names" {
-  set_time_limit(120s)
-  rows = List.filled_by(2, i => model.Row {
-    taxon: if i == 0 { :one } else { each(:one, :two) },
-    original: if i == 0 { :aus } else { each(:aus, :bus) },
-    epithet: :albus,
-    hyphen: if i == 0 { :no_hyphen } else { each(:no_hyphen, :after_two) },
-    author: if i == 0 { 0 } else { each(0, 1) },
-    when: each(:early, :june, :year),
-    ruling: each(model.Ruling.all),
-  })
-
-  expect_agreement(World { rows, homes: [each(:aus, :bus), each(:aus, :bus), :aus] })
 }
