@@ -22,7 +22,8 @@
     genus, with all of its names, and no other. So it needn't give what a file of that genus's rows
     alone would.
 12. A ditto mark never makes a row vanish, with two exceptions: a mark with text after it in its own
-    cell, like `" again`, and one that ends the header while the next begins the only row.
+    cell, like `" again`, and one that ends the header while the next begins the first row. The
+    second gets through only if that's the only row, or marks join all the others in the same way.
 13. Capitals never decide whether two labels or two authors are the same.
 14. Nothing invisible in a heading turns its column off.
 

@@ -7,17 +7,35 @@ import ./wording
 
 test "a name isn't in contention if it could only win by an event that would disqualify it" {
   text = checklist_of(header, [
-    "1,Aus,albus,Adler,1800,Aus,",
-    "1,Aus,albus,Brandt,1850,Aus,",
-    "2,Aus,albus,Castro,unknown,Aus,",
+    "a,Aus,albus,Adler,1800,Aus,",
+    "a,Aus,albus,Brandt,1850,Aus,",
+    "b,Aus,albus,Castro,unknown,Aus,",
   ])
 
-  expect text.contains("  ? Aus albus Adler, 1800\n")
-  expect text.contains(
-    "  = Aus albus Brandt, 1850\n"
-      + "      Can't win against Aus albus Adler, 1800, which is older: 1800 against 1850.\n"
-      + "      If that proves to be a junior homonym, so does this.\n"
-  )
+  expect text == """
+    Aus sp. [a]: UNDECIDED
+        The dates are too vague to settle this. It needs closer dates or a ruling.
+      ? Aus albus Adler, 1800
+          In contention: dated 1800.
+          Possibly a junior homonym of Aus albus Castro, date unknown, dated unknown.
+          That's another species, and both were described in Aus.
+      = Aus albus Brandt, 1850
+          Can't win against Aus albus Adler, 1800, which is older: 1800 against 1850.
+          If that proves to be a junior homonym, so does this.
+
+    Aus sp. [b]: UNDECIDED
+        The dates are too vague to settle this. It needs closer dates or a ruling.
+      ? Aus albus Castro, date unknown
+          In contention: dated unknown.
+          Possibly a junior homonym of Aus albus Adler, 1800, dated 1800.
+          That's another species, and both were described in Aus.
+
+    2 species from 3 names: 0 accepted, 2 undecided, 0 needing a new name.
+    For your attention:
+      Aus sp. [a]: UNDECIDED
+      Aus sp. [b]: UNDECIDED
+
+    """
 }
 
 test "a younger identical name is in contention if the older has a possible homonym of its own" {

@@ -53,7 +53,7 @@ test "ditto marks in two columns are named, and not the number of cells that the
 
 // This has a header and three rows, each of ten cells.
 const sheet_with_notes = """
-  shelf,species_id,original_genus,epithet,author,date,current_genus,ruling,ruling_source,notes
+  shelf,{header.trim()},ruling_source,notes
   1,a,Aus,bus,Smith,1850,Aus,suppressed,Opinion 1,seen
   2,a,Aus,cus,Jones,1800,Aus,suppressed,Opinion 2,lost
   3,a,Aus,dus,Gray,1820,Aus,protected,Opinion 3,
@@ -87,6 +87,7 @@ test "wherever two ditto marks are, the records are refused or every row is read
   }
 }
 
+// The one exception here is four marks at places 9, 10, 29 and 30, which the last test below has.
 test "with any number of ditto marks, the records are refused or every row is read" (
   dittos: List<(Place, Ditto)>,
 ) {
@@ -112,4 +113,20 @@ test "a quoted cell or heading is refused for a ditto mark just when README.md s
     expected: List<Text> = if is_bad { ["{line}: {ditto_message}"] } else { [] }
     expect mistakes_in(sheet_with_notes.replace(cell, quoted)) == expected
   }
+}
+
+// These two are the exceptions to rule 12 in NOTES.md.
+test "a ditto mark with text after it is taken for an opening quote, and swallows a row" {
+  rows = [`" again,Aus,cus,Jones,1800,Aus,`, `",Aus,dus,Gray,1820,Aus,`]
+  expect parse(header + rows.join("\n")).map(each => each.epithet) == ["dus"]
+}
+
+test "ditto marks can join the header to the first row, unless a later row is left unjoined" {
+  top = "shelf,{header.trim()},\"\n\",a,Aus,bus,Smith,1850,Aus,,seen\n"
+  expect parse(top) == []
+  expect mistakes_in(top + "2,a,Aus,cus,Jones,1800,Aus,,lost\n")
+    == ["3: a row has a different number of cells than the header"]
+
+  joined_pair = "2,a,Aus,cus,Jones,1800,Aus,,\"\n\",a,Aus,dus,Gray,1820,Aus,,lost\n"
+  expect parse(top + joined_pair).map(each => each.epithet) == ["cus"]
 }

@@ -137,3 +137,31 @@ test "a refused look-alike can still be repeated, and a refused repeat can have 
     "7: this has no ruling, but looks like the suppressed name on line 6",
   ]
 }
+
+test "a protected row is accepted, though it looks like a suppressed one" {
+  text = checklist_of(header, [
+    "a,Aus,bus,Smith,1800,Cus,suppressed",
+    "a,Cus,bus,Smith,1800,Cus,protected",
+  ])
+
+  expect text == """
+    Cus bus Smith, 1800
+        Accepted: protected by a ruling.
+      = Cus bus (Smith, 1800), described as Aus bus
+          Suppressed by a ruling.
+
+    1 species from 2 names: 1 accepted, 0 undecided, 0 needing a new name.
+
+    """
+}
+
+test "a suppressed row is told of the first of its look-alikes" {
+  rows = [
+    "a,Bus,bus,Smith,1758,Cus,",
+    "a,Aus,bus,Jones,1758,Cus,",
+    "a,Aus,bus,Smith,1758,Cus,suppressed",
+  ]
+
+  expect mistakes_in(header + rows.join("\n"))
+    == ["4: this is suppressed, but looks like the name on line 2, which has no ruling"]
+}

@@ -3,12 +3,20 @@ import ./records { parse }
 import ./samples { example, example_checklist, header, header_with_source, mistakes_in }
 
 test "a spreadsheet's export is read, with its own columns and empty rows" {
-  names = parse(
-    "\u{feff}Notes,Epithet,Author,Date,Original Genus,Current genus,Species ID,Ruling\r\n,,,,,,,\r\n"
-      + "seen,c-album,\"Müller,\nSmith & Jones\",1758,Papilio,Polygonia,,\r\n"
-  )
-
+  top = "\u{feff}Notes,Epithet,Author,Date,Original Genus,Current genus,Species ID,Ruling\r\n"
+    + ",,,,,,,\r\n"
+  names = parse(top + "seen,c-album,\"Müller,\nSmith & Jones\",1758,Papilio,Polygonia,,\r\n")
   expect names.map(each => each.citation()) == ["Polygonia c-album (Müller, Smith & Jones, 1758)"]
+
+  untidy = "seen, C-Album ,\"Müller,\nSmith  & Jones\",1830..1835-06,PAPILIO,polygonia,,\r\n"
+  expect checklist_text(top + untidy) == """
+    Polygonia c-album (Müller, Smith & Jones, 1830-1835)
+        Described as Papilio c-album.
+        Accepted: its only name.
+
+    1 species from 1 name: 1 accepted, 0 undecided, 0 needing a new name.
+
+    """
 }
 
 test "a missing column is named" {
@@ -52,4 +60,17 @@ test "unused columns leave the example's checklist as it was" (extras: List<(Ext
   }
 
   expect checklist_text(rows.map(row => row.join(",")).join("\n")) == example_checklist
+}
+
+test "the rows above broken CSV are still compared with each other" {
+  rows = [
+    "a,Aus,bus,Smith,1758,Aus,suppressed",
+    ",Aus,bus,SMITH,1758-03,Aus,",
+    "b,Aus,cus",
+  ]
+
+  expect mistakes_in(header + rows.join("\n")) == [
+    "3: this may repeat the name on line 2, since their dates overlap",
+    "4: a row has a different number of cells than the header",
+  ]
 }
