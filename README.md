@@ -1,8 +1,9 @@
 # synonymy
 
-Builds a checklist of animal species from naming records. It chooses each accepted name by priority,
-homonymy and official rulings, lists the names that lost with the reasons, and says where a species
-needs a new name or the dates are too vague to decide.
+This command is for a museum curator who has records of the names that animal species have been
+given. It reads those records and prints a checklist, which gives each species' accepted name with
+its author and year, and the names that lost with the reasons. It also says where a species needs a
+new name, and where the dates are too vague to decide.
 
 ## Running it
 `stet build` writes the program to tmp/main. Give it a CSV file, or the records on standard input:
@@ -47,6 +48,8 @@ read, the command line is wrong or no species sits in the genus that you asked f
 output couldn't be written.
 
 ### One genus
+This lists the genus Panthera from the longer example:
+
     tmp/main --genus Panthera test/example.csv
 
 `--genus NAME` lists just the species whose `current_genus` is NAME, from a file or from standard
@@ -59,9 +62,31 @@ homonym still counts if its row is in another genus, so the reason for a loss ma
 that isn't listed. If the records are sound but no species sits in NAME, you're told so on standard
 error, and no checklist is printed.
 
+## How a name is chosen
+The records say which names mean the same species. The program chooses among those by a simplified
+model of zoological practice, which has three rules.
+
+1. **Priority.** The species gets its oldest usable name, and the others are its synonyms.
+2. **Homonymy.** Homonyms are identical epithets of different species that sit in one genus now, or
+   were described in one, even if they've since moved apart. The younger is unusable. Identical names
+   of one species are just synonyms.
+3. **Rulings** override both. A `suppressed` name is never accepted, and doesn't make a younger
+   homonym unusable. A `protected` name wins over its species' unprotected names, and isn't lost to an
+   unprotected homonym.
+
+If the oldest name is unusable, the next oldest takes over. If none is left, the species is flagged
+`NEEDS A NEW NAME`.
+
+One name is older than another only if every day that its date could mean is earlier. So 1850 is
+neither older nor younger than 1850-06, and two names of the very same day are tied. If the winner
+depends on which really came first, the species is flagged `UNDECIDED`.
+
+Author and year are put in parentheses exactly when the species now sits outside the genus that the
+name was described in. [NOTES.md](NOTES.md) has the finer rules.
+
 ## The records
-The file is UTF-8 CSV with a header, and a row for each name. Columns may be in any order, and others
-are ignored. Capitals decide nothing, but an author, a label or a source is printed with them.
+The file is UTF-8 CSV with a header, and a row for each name. Columns may be in any order, and unused
+ones are ignored. Capitals decide nothing, but an author, a label or a source is printed with them.
 
 | Column | Holds |
 |-|-|
@@ -78,29 +103,12 @@ are ignored. Capitals decide nothing, but an author, a label or a source is prin
 
 `1801-02` is February 1801. Two years are typed `1801..1802`.
 
-One name is older than another only if every day that its date could mean is earlier. Homonyms are
-identical epithets of different species that were described in one genus, or sit in one now.
 Hyphens make no difference wherever two epithets are compared, but each is printed, and put in
 order, with its own row's hyphens.
-[NOTES.md](NOTES.md) has the finer rules.
-
-### Capitals
-In judging whether two labels or two authors are the same, i, I and the Turkish ı and İ are one
-letter. So `kırmızı` and `KIRMIZI` are one label, and therefore so are `kir` and `kır`. Each is still
-printed as it was typed.
-
-### Ditto marks
-CSV reads two ditto marks (`"`) as quotes around one cell, which would swallow a row. So a quoted cell
-is refused if it runs over several lines, holds a comma, and begins, spaces aside, with a comma or a
-line break. That goes for every column, even an unused one, and for headings. The mistake is reported
-on the line where the row starts. Type out what the mark stands for, or if the cell really is one
-long note, begin it with a word.
-
-Any other cell of several lines is read as one cell. So if a ditto mark has text after it in its own
-cell, as in `" again`, it's taken for an opening quote, and can still swallow the rows down to the
-next mark. A mark at the end of the header can also swallow a lone row that begins with another.
 
 ### Adjectives and genders
+An epithet that's an adjective takes the gender of its genus, if the last two columns say how:
+
     species_id,original_genus,epithet,author,date,current_genus,ruling,genus_gender,grammar
     cheetah,Felis,jubata,Schreber,1775,Acinonyx,,masculine,adjective
 
@@ -135,10 +143,11 @@ line that names each such genus, even if the adjective's name lost:
 
     Endings not checked, since no gender is given for: Aus, Bus.
 
-There are three limits:
-- `adjective` trusts the ending, so minus needs `minor/minor/minus`.
-- A noun that's spelled like an adjective's form still clashes with it, even if it's `invariable`.
-- One file can't have both setifer and setiferus as adjectives, since they share setifera.
+## Rare cases
+### Repeated rows
+Two rows with the same original genus, epithet and author are refused as a repeat if their dates
+overlap, as 1758 and 1758-03 do. If they have two different species_ids, neither empty, they're
+homonyms instead.
 
 ### Rows that look alike
 Two rows *look alike* if they have the same epithet, their dates reach into a common year (`unknown`
@@ -149,8 +158,7 @@ reaches every year), and either of these holds:
   empty.
 
 If two rows look alike, and one is suppressed while the other has no ruling, the records are refused,
-since they can't show whether the two are one name. That's as far as a ruling is followed: Aus bus L.,
-1759 can still be accepted beside a suppressed Aus bus Linnaeus, 1758.
+since they can't show whether the two are one name.
 
 If the two rows are one name, keep just the one with the ruling. If both are true, do one of these:
 - If the other name has a ruling too, enter it. Don't mark it `protected` just to get it through,
@@ -161,6 +169,54 @@ If the two rows are one name, keep just the one with the ruling. If both are tru
 - Otherwise leave out the suppressed row, and add it to the checklist by hand. A suppressed name
   counts for nothing, so the same names are accepted without it. A species that has no other name
   won't be listed, and needs a new one.
+
+### Capitals
+In judging whether two labels or two authors are the same, i, I and the Turkish ı and İ are one
+letter. So `kırmızı` and `KIRMIZI` are one label, and therefore so are `kir` and `kır`. Each is still
+printed as it was typed.
+
+### Ditto marks
+CSV reads two ditto marks (`"`) as quotes around one cell, which would swallow a row. So a quoted cell
+is refused if it runs over several lines, holds a comma, and begins, spaces aside, with a comma or a
+line break. That goes for every column, even an unused one, and for headings. The mistake is reported
+on the line where the row starts. Type out what the mark stands for, or if the cell really is one
+long note, begin it with a word.
+
+## Limits
+**Some slips aren't noticed.**
+- Any species_id is a label, even `NA` or a ditto mark that a spreadsheet saved. So the rows that have
+  it are taken for one species.
+- Punctuation that looks alike still differs, so d'Orbigny and d’Orbigny are two authors.
+- A misspelled optional heading, such as `grammer`, is an unused column.
+- A file that's cut short in its last cell can pass, as when it stops just before `suppressed`.
+- A ditto mark with text after it in its own cell, as in `" again`, is taken for an opening quote, and
+  can swallow the rows down to the next mark.
+- A ditto mark that ends the header swallows the first row if that begins with another. This passes if
+  it's the only row, or if marks join all the others in the same way.
+
+**A ruling is followed only so far.**
+- It reaches just the rows that repeat it or look like it. Aus bus L., 1759 can still be accepted
+  beside a suppressed Aus bus Linnaeus, 1758.
+- A `protected` row isn't refused for looking like a suppressed one.
+
+**Some refusals are little help.**
+- A row with the wrong number of cells hides the mistakes below it, and so does any other broken CSV.
+- A file that isn't UTF-8 is refused with no line.
+- An empty row is skipped, but one that's empty apart from an unused cell is refused.
+
+**The grammar is simple.**
+- `adjective` trusts the ending, so minus needs `minor/minor/minus`.
+- A noun that's spelled like an adjective's form still clashes with it, even if it's `invariable`.
+- One file can't have both setifer and setiferus as adjectives, since they share setifera.
+
+**The layout is plain.**
+- Two species with no species_id can share a heading, such as `Aus sp. [bus]: NEEDS A NEW NAME`.
+- Accented letters in labels come after z, so élan follows zèbre. The Turkish ı comes after z too, and
+  İ comes between i and j.
+
+**Large files take time.** A million names take about 9 seconds and 2 GB. Identical names in one genus
+are compared in pairs, so 20,000 of them with one date take about 12 seconds, and 20,000 that are
+suppressed take about 3 to check against as many with no ruling.
 
 ## What's proved, and what's only tested
 The proofs cover the decisions. They begin once a row's cells have been read, and end before the
@@ -213,23 +269,20 @@ That capitals never decide this is only tested. They trust Stet's libraries to i
 capitals and to drop hyphens, and say nothing of a run that crashes or runs out of memory.
 
 **Only tested:**
-- **Reading** the CSV, its cells and its dates, that no row is dropped, that sound records aren't
-  refused, and that each mistake is reported with its line. Random rows, typed in different ways, are
-  compared with a plain model, and damaged records cause no crash. Invisible characters and extra
-  columns make no difference, and an author with a year or wide parentheses is refused. With ditto
-  marks in any cells of a sample sheet, it's refused or every row is read.
-- **Capitals** in labels and authors, for every letter that has them, and for each kind of i.
-- **Grammar:** the forms that `adjective` gives, where a respelled epithet's hyphens go, and that a
-  gender never changes which row wins.
-- **Printing:** that every species and name is printed as it was decided, the wording of the reasons,
-  the cited year, "Described as", the totals, the list for your attention and the line about
-  unchecked endings. On random records of up to five names, every line is compared with a model that
-  tries every order in which they could have appeared, both for the whole checklist and for each
-  genus.
-- **The command line,** including handing NAME on from `--genus`, and the exit codes.
-- **Order:** species are alphabetical, names are oldest first, and the order of the rows makes no
-  difference, either to the checklist or to whether the records are refused.
-
-A million names take about 9 seconds and 2 GB. Identical names in one genus are compared in pairs, so
-20,000 of them with one date take about 12 seconds, and 20,000 that are suppressed take about 4 to
-check against as many with no ruling.
+- **Reading.** Tests check the CSV, its cells and its dates, that no row is dropped, that sound
+  records aren't refused, and that each mistake is reported with its line. Random rows, typed in
+  different ways, are compared with a plain model, and damaged records cause no crash. An invisible
+  character that's safe to print, or an unused column, leaves the example's checklist as it was, and
+  an author with a year or wide parentheses is refused. With ditto marks in any two cells of a
+  sample sheet, it's refused or every row is read.
+- **Capitals.** Labels and authors are tried with every letter that has capitals, and each kind of i.
+- **Grammar.** Tests check the forms that `adjective` gives, where a respelled epithet's hyphens go,
+  and that a gender never changes which row wins.
+- **Printing.** Tests check that every species and name is printed as it was decided, the wording of
+  the reasons, the cited year, "Described as", the totals, the list for your attention and the line
+  about unchecked endings. On random records of up to five names, every line is compared with a
+  model that tries every order in which they could have appeared, both for the whole checklist and
+  for each genus.
+- **The command line.** Tests check the options, that `--genus` hands NAME on, and the exit codes.
+- **Order.** Tests check that species are alphabetical, names are oldest first, and the order of the
+  rows makes no difference, either to the checklist or to whether the records are refused.
