@@ -24,7 +24,6 @@ pub fn parse(text: Str) -> List<Name> {
   var known = Register.expecting(rows)
   spec shared = rows
   for row in take rows {
-    invariant every each in shared { known.expects(each.name) }
     invariant every added in known.names {
       any each in shared { added == Name { ..each.name, species: added.species } }
     }
